@@ -1,0 +1,40 @@
+// Small meshes for the tests of several modules.
+import ./mesh { Mesh, Quality }
+
+pub const site_count = 7
+
+pub type SampleSite = Int where 0 <= it < site_count
+
+// These costs add up to one another, so equally good paths are common.
+pub table SampleQuality | percent: Quality | cost: Int {
+  perfect               | 100              | 1000
+  half                  | 50               | 2000
+  quarter               | 25               | 4000
+  good                  | 80               | 1250
+}
+
+pub data SampleLink { a: SampleSite, b: SampleSite, quality: SampleQuality }
+
+// Leaves out the links that a valley's file may not have: those that repeat or join a site to
+// itself.
+pub fn usable(links: [SampleLink]) -> List<SampleLink> {
+  var seen = Set<(Int, Int)>(), kept = List<SampleLink>()
+  for link in links {
+    if link.a != link.b and seen.add((min(link.a, link.b), max(link.a, link.b))) { kept.push(link) }
+  }
+
+  kept
+}
+
+pub fn sample_mesh(links: [SampleLink]) -> Mesh {
+  mesh_of(
+    site_count,
+    usable(links).map(link => (Int(link.a), Int(link.b), Int(link.quality.percent))),
+  )
+}
+
+pub fn mesh_of(size: Size, links: [(Int, Int, Int)]) -> Mesh {
+  var mesh = Mesh(size)
+  for (a, b, quality) in links { mesh.link(a, b, quality) }
+  mesh
+}
