@@ -157,6 +157,8 @@ pub fn BestPaths.path_from(self, start: Site) -> List<Site> {
   claim every site in result { site < @routes.size }
   claim every i in 1..result.size { @routes[result[i - 1]].hop == :via(result[i]) }
 
+  claim @routes[result[result.size - 1]].hop is not :via(_)
+
   // The path reaches the destination.
   claim @routes[start].hop is :unreachable or @routes[result[result.size - 1]].hop is :arrived
 

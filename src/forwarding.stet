@@ -1,0 +1,162 @@
+// Every relay's preferred hop and backup for one destination, and where they take traffic when
+// something fails.
+import ./mesh { Site }
+import ./paths { BestPaths, Hop, Route, leads_downhill }
+
+part proofs/forwarding
+
+pub type Fault = nothing | dark_site(Site) | lost_link(Site, Site) | lost_uplink(Site)
+
+pub type Forwarding { pub readonly best: BestPaths, pub readonly backups: List<Site?> }
+  claim @backups.size == @best.routes.size
+  // A backup isn't the preferred neighbor, and its own best path avoids the relay that uses it.
+  claim every relay, backup in @backups {
+    if backup is some(next) {
+      next < @backups.size
+        and @best.routes[relay].hop != :via(next)
+        and not is_on_best_path(@best.routes, next, relay)
+    }
+  }
+  // No fault leaves a group of relays passing traffic among themselves for ever.
+  claim every fault: Fault {
+    every group: List<Site> { not is_trap(@best.routes, @backups, fault, group) }
+  }
+
+// The preferred hops from `start` visit `relay`.
+pub spec fn is_on_best_path(routes: [Route], start: Int, relay: Int) -> Bool {
+  decreases if routes.get(start) is some(route) { route.cost } else { 0 }
+
+  if start == relay { return true }
+  route = routes.get(start) else return false
+  :via(next) = route.hop else return false
+  next < routes.size and routes[next].cost < route.cost and is_on_best_path(routes, next, relay)
+}
+
+// Where a relay sends traffic: to its preferred neighbor, or to its backup if the fault is in the
+// way.
+pub spec fn forwards_to(routes: [Route], backups: [Site?], fault: Fault, relay: Int) -> Site? {
+  if not (0 <= relay < routes.size and relay < backups.size) { return none }
+  match routes[relay].hop {
+    :unreachable => none
+    :arrived => if fault is :lost_uplink(site) and site == relay { backups[relay] } else { none }
+    :via(next) => {
+      is_cut =
+        fault is :lost_link(a, b) and ((a == relay and b == next) or (a == next and b == relay))
+      if is_cut or fault == :dark_site(next) { backups[relay] } else { next }
+    }
+  }
+}
+
+// Each relay in the group forwards to another of them.
+pub spec fn is_trap(routes: [Route], backups: [Site?], fault: Fault, group: [Site]) -> Bool {
+  group.size > 0 and every relay in group {
+    forwards_to(routes, backups, fault, relay) is some(next) and group.has(next)
+  }
+}
+
+// Traffic passes through these relays in order, and the last one sends it no further.
+pub spec fn is_journey(routes: [Route], backups: [Site?], fault: Fault, relays: [Site]) -> Bool {
+  relays.size > 0
+    and every i in 1..relays.size {
+      forwards_to(routes, backups, fault, relays[i - 1]) == relays[i]
+    }
+    and forwards_to(routes, backups, fault, relays[relays.size - 1]) is none
+}
+
+pub fn Fault.blocks(self, relay: Site, hop: Hop) -> Bool {
+  match self {
+    :nothing => false
+    :dark_site(site) => hop == :via(site)
+    :lost_link(a, b) => (relay == a and hop == :via(b)) or (relay == b and hop == :via(a))
+    :lost_uplink(site) => relay == site and hop is :arrived
+  }
+}
+
+pub fn Forwarding.without_backups(take best: BestPaths) -> Forwarding {
+  claim result.best == old best and every backup in result.backups { backup is none }
+
+  backups: List<Site?> = List.filled(best.routes.size, none)
+  prove every fault: Fault {
+    every group: List<Site> { not is_trap(best.routes, backups, fault, group) }
+  } by {
+    preferred_hops_have_no_trap(best.routes, backups, fault, group)
+  }
+
+  Forwarding { best, backups }
+}
+
+fn Forwarding.next_hop(self, fault: Fault, relay: Site) -> Site? {
+  require relay < @best.routes.size
+  claim result == forwards_to(@best.routes, @backups, fault, relay)
+
+  hop = @best.routes[relay].hop
+  if fault.blocks(relay, hop) { return @backups[relay] }
+  if hop is :via(next) { next } else { none }
+}
+
+// Lists the relays that traffic from `start` visits, until it arrives or is dropped.
+pub fn Forwarding.journey(self, fault: Fault, start: Site) -> List<Site> {
+  require start < @best.routes.size
+  claim terminates
+  claim result.first() == start and is_journey(@best.routes, @backups, fault, result)
+  claim every relay in result { relay < @best.routes.size }
+
+  // Traffic never visits a relay twice.
+  claim every j in 0..result.size {
+    every i in 0..j { result[i] != result[j] }
+  }
+
+  var visited: List<Site> = [start], at = start
+  while @next_hop(fault, at) is some(next) {
+    decreases @best.routes.size - visited.size
+    invariant visited.first() == start
+      and visited.last() == at
+      and visited.size <= @best.routes.size
+    invariant every relay in visited { relay < @best.routes.size }
+    invariant every i in 1..visited.size {
+      forwards_to(@best.routes, @backups, fault, visited[i - 1]) == visited[i]
+    }
+
+    invariant every j in 0..visited.size {
+      every i in 0..j { visited[i] != visited[j] }
+    }
+
+    prove not visited.has(next) by {
+      going_back_is_a_trap(@best.routes, @backups, fault, visited, next)
+    }
+
+    visited.push(next)
+    proof pigeonhole_in_range(visited, relay => relay, 0, @best.routes.size)
+    at = next
+  }
+
+  visited
+}
+
+// Returns whether traffic whose journey ends at this relay has reached its destination.
+pub fn Forwarding.arrives_at(self, fault: Fault, relay: Site) -> Bool {
+  @best.routes[relay].hop is :arrived and not fault.blocks(relay, :arrived)
+}
+
+// A backup is safe if traffic that's handed to it doesn't come back, either by the backup's best
+// path, or by other relays' backups while the preferred neighbor is dark.
+pub fn Forwarding.is_safe_backup(self, relay: Site, backup: Site) -> Bool {
+  require relay < @best.routes.size, backup < @best.routes.size
+
+  hop = @best.routes[relay].hop
+  if hop is :unreachable or hop == :via(backup) { return false }
+
+  // This is the usual reason, and it saves walking the whole path.
+  if @best.routes[backup].hop == :via(relay) { return false }
+  if @best.path_from(backup).has(relay) { return false }
+  not (hop is :via(preferred) and @journey(:dark_site(preferred), backup).has(relay))
+}
+
+pub fn Forwarding.add_backup(edit self, relay: Site, backup: Site) {
+  require relay < @best.routes.size, backup < @best.routes.size
+  proved require @is_safe_backup(relay, backup)
+  claim @best == old @best and @backups == (old @backups).with_item_at(relay, backup)
+
+  proof safe_backup_adds_no_trap(self, relay, backup)
+  @backups[relay] = backup
+}

@@ -1,0 +1,104 @@
+// Why forwarding never loops.
+part of forwarding
+
+proof fn preferred_hops_have_no_trap(
+  routes: [Route],
+  backups: [Site?],
+  fault: Fault,
+  group: [Site],
+) {
+  require leads_downhill(routes), every backup in backups { backup is none }
+  claim not is_trap(routes, backups, fault, group)
+
+  if group.first() is some(relay) { runs_downhill_out_of(routes, backups, fault, group, relay) }
+}
+
+// A trap would have to hold ever cheaper relays.
+proof fn runs_downhill_out_of(
+  routes: [Route],
+  backups: [Site?],
+  fault: Fault,
+  group: [Site],
+  relay: Site,
+) {
+  require leads_downhill(routes), every backup in backups { backup is none }
+  require group.has(relay)
+  claim not is_trap(routes, backups, fault, group)
+  decreases if routes.get(relay) is some(route) { route.cost } else { 0 }
+
+  if forwards_to(routes, backups, fault, relay) is some(next) and group.has(next) {
+    runs_downhill_out_of(routes, backups, fault, group, next)
+  }
+}
+
+proof fn going_back_is_a_trap(
+  routes: [Route],
+  backups: [Site?],
+  fault: Fault,
+  visited: [Site],
+  next: Site,
+) {
+  require visited.size > 0, forwards_to(routes, backups, fault, visited[visited.size - 1]) == next
+  require every i in 1..visited.size {
+    forwards_to(routes, backups, fault, visited[i - 1]) == visited[i]
+  }
+
+  claim if visited.has(next) { is_trap(routes, backups, fault, visited) }
+
+  prove every i in 0..visited.size - 1 {
+    forwards_to(routes, backups, fault, visited[i]) == visited[i + 1]
+  }
+}
+
+// Traffic that comes to an end didn't start in a trap.
+proof fn journey_is_outside(
+  routes: [Route],
+  backups: [Site?],
+  fault: Fault,
+  relays: [Site],
+  group: [Site],
+) {
+  require is_journey(routes, backups, fault, relays), is_trap(routes, backups, fault, group)
+  claim not group.has(relays[0])
+
+  if relays.size > 1 {
+    journey_is_outside(routes, backups, fault, relays[1..], group)
+  }
+}
+
+proof fn path_has_all_it_visits(routes: [Route], path: [Site], relay: Site) {
+  require path.size > 0, every site in path { site < routes.size }
+  require every i in 1..path.size { routes[path[i - 1]].hop == :via(path[i]) }
+  require routes[path[path.size - 1]].hop is not :via(_)
+  claim if is_on_best_path(routes, path[0], relay) { path.has(relay) }
+
+  if path.size > 1 { path_has_all_it_visits(routes, path[1..], relay) }
+}
+
+// A new trap would hold the relay and its backup. But the backup's traffic comes to an end without
+// visiting the relay, so the new entry doesn't change that journey.
+proof fn safe_backup_adds_no_trap(before: Forwarding, relay: Site, backup: Site) {
+  require relay < before.best.routes.size, backup < before.best.routes.size
+  require before.is_safe_backup(relay, backup)
+  claim not is_on_best_path(before.best.routes, backup, relay)
+  claim every fault: Fault {
+    every group: List<Site> {
+      not is_trap(before.best.routes, before.backups.with_item_at(relay, backup), fault, group)
+    }
+  }
+
+  routes = before.best.routes
+  backups = before.backups.with_item_at(relay, backup)
+  path = before.best.path_from(backup)
+  path_has_all_it_visits(routes, path, relay)
+  prove every fault: Fault {
+    every group: List<Site> { not is_trap(routes, backups, fault, group) }
+  } by {
+    prove not is_trap(routes, before.backups, fault, group)
+    if is_trap(routes, backups, fault, group) {
+      prove group.has(relay) and group.has(backup) and fault.blocks(relay, routes[relay].hop)
+      way_out = if fault is :dark_site(_) { before.journey(fault, backup) } else { path }
+      journey_is_outside(routes, backups, fault, way_out, group)
+    }
+  }
+}
