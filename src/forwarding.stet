@@ -7,6 +7,9 @@ part proofs/forwarding
 
 pub type Fault = nothing | dark_site(Site) | lost_link(Site, Site) | lost_uplink(Site)
 
+// Each case holds the last relay that the traffic visits.
+pub type Outcome = delivered(Site) | dropped(Site)
+
 pub type Forwarding { pub readonly best: BestPaths, pub readonly backups: List<Site?> }
   claim @backups.size == @best.routes.size
   // A backup isn't the preferred neighbor, and its own best path avoids the relay that uses it.
@@ -133,9 +136,14 @@ pub fn Forwarding.journey(self, fault: Fault, start: Site) -> List<Site> {
   visited
 }
 
-// Returns whether traffic whose journey ends at this relay has reached its destination.
-pub fn Forwarding.arrives_at(self, fault: Fault, relay: Site) -> Bool {
-  @best.routes[relay].hop is :arrived and not fault.blocks(relay, :arrived)
+// Says where traffic from `start` ends up.
+pub fn Forwarding.trace(self, fault: Fault, start: Site) -> Outcome {
+  require start < @best.routes.size
+
+  visited = @journey(fault, start)
+  last = visited[visited.size - 1]
+  has_arrived = @best.routes[last].hop is :arrived and not fault.blocks(last, :arrived)
+  if has_arrived { :delivered(last) } else { :dropped(last) }
 }
 
 // A backup is safe if traffic that's handed to it doesn't come back, either by the backup's best

@@ -23,7 +23,7 @@ test "a neighbor whose path comes back by a detour isn't safe" {
 
 test "a relay uses its backup only when the fault is in its way" {
   var ring = ring_of_five()
-  expect ring.journey(:dark_site(1), 2) == [2] and not ring.arrives_at(:dark_site(1), 2)
+  expect ring.journey(:dark_site(1), 2) == [2] and ring.trace(:dark_site(1), 2) == :dropped(2)
 
   ring.add_backup(2, 3)
   expect ring.journey(each(:dark_site(1), :lost_link(1, 2), :lost_link(2, 1)), 2) == [2, 3, 4, 0]
@@ -41,8 +41,9 @@ test "two relays that prefer the same neighbor can't back each other up" {
 
 test "a gateway whose uplink fails falls back on another gateway" {
   var pair = forwarding_to([0, 1], 2, [(0, 1)])
-  expect pair.arrives_at(:nothing, 0) and not pair.arrives_at(:lost_uplink(0), 0)
+  expect pair.trace(:nothing, 0) == :delivered(0) and pair.trace(:lost_uplink(0), 0) == :dropped(0)
 
   pair.add_backup(0, 1)
-  expect pair.journey(:lost_uplink(0), 0) == [0, 1] and pair.arrives_at(:lost_uplink(0), 1)
+  expect pair.journey(:lost_uplink(0), 0) == [0, 1]
+    and pair.trace(:lost_uplink(0), 0) == :delivered(1)
 }
