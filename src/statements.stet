@@ -1,0 +1,95 @@
+// Reads one line of a valley's file.
+import unicode
+import ./mesh { Quality }
+
+pub type Statement =
+  | site(name: Text)
+  | gateway(site: Text)
+  | link(a: Text, b: Text, quality: Quality)
+  | serves(site: Text, villages: List<Text>)
+  | note(site: Text, text: Text)
+
+pub data BadLine { message: Text }
+
+// The name of the destination that any gateway provides.
+pub const internet = "internet"
+
+table Keyword | example: Str {
+  site        | "site ridge"
+  gateway     | "gateway bazaar"
+  link        | "link bazaar ridge 90%"
+  serves      | "serves ridge Upper Tal, Lower Tal"
+  note        | "note ridge The key is at the tea house."
+}
+
+// Returns none for a line that has nothing but a comment or spaces.
+pub fn parse(line: Str) -> Statement? {
+  words = words_before_comment(line)
+  first = try words.first()
+  if words.any(word => word.chars.any(c => c.is_unsafe_to_print())) {
+    fail BadLine { message: "this line has a control character or a text direction mark" }
+  }
+
+  keyword = Keyword.from_name(first.lower_ascii()) else fail BadLine {
+    message: "a line starts with site, gateway, link, serves or note, not \"{first}\"",
+  }
+
+  match (keyword, words[1..]) {
+    (:site, [name]) => :site(new_site_name(name))
+    (:gateway, [site]) => :gateway(site)
+    (:link, [a, b, quality]) => :link(a, b, parse_quality(quality))
+    (:serves, [site, _, ..]) => :serves(site, village_names(words[2..].join(" ")))
+    (:note, [site, _, ..]) => :note(site, words[2..].join(" "))
+    else => fail BadLine { message: "expected a line like \"{keyword.example}\"" }
+  }
+}
+
+// Within a line, only a # that stands alone starts a comment, so that "Ward #3" can be a name.
+fn words_before_comment(line: Str) -> List<Str> {
+  var words = unicode.words(line)
+  if words.first() is some(first) and first.starts_with("#") { return [] }
+  if words.find_where(word => word == "#") is some(comment) { words.truncate(comment) }
+  words
+}
+
+// A site's name becomes the name of its files, and a single word in the settings.
+fn new_site_name(name: Str) -> Text {
+  if name.starts_with("-") or not name.chars.all(is_name_char) {
+    fail BadLine {
+      message: "\"{name}\" can't name a site: use letters, digits, _ and -, and don't start with -",
+    }
+  }
+
+  if unicode.name_key(name) == internet {
+    fail BadLine { message: "\"{name}\" can't name a site, since it's what the gateways lead to" }
+  }
+
+  name
+}
+
+// Devanagari and Tibetan write vowels as marks, and Nepali spells some words with a joiner.
+fn is_name_char(c: Char) -> Bool {
+  unicode.is_letter(c)
+    or unicode.is_digit(c)
+    or unicode.category(c) is :nonspacing_mark | :spacing_mark
+    or c is '-' | '_' | '\u{200c}' | '\u{200d}' | '\u{0f0b}'
+}
+
+// The % sign is required, or someone who meant 1 out of 1 would get the worst possible link.
+fn parse_quality(word: Str) -> Quality {
+  if word.strip_suffix("%")?.parse_digits(10) is some(number)
+      and Quality.of(number) is some(quality) {
+    return quality
+  }
+
+  fail BadLine { message: "a link's quality is a whole number from 1% to 100%, not \"{word}\"" }
+}
+
+fn village_names(list: Str) -> List<Text> {
+  names: List<Text> = list.split(',').map(name => Text(name.trim()))
+  if names.any(name => name.is_empty()) {
+    fail BadLine { message: "a village's name is missing beside a comma" }
+  }
+
+  names
+}

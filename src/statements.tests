@@ -1,0 +1,41 @@
+test "each kind of line is read" {
+  expect parse("site ridge-2") == :site("ridge-2")
+  expect parse("  Gateway\tbazaar ") == :gateway("bazaar")
+  expect parse("link a b 1%") == :link("a", "b", 1)
+  expect parse("link a b 100%") == :link("a", "b", 100)
+  expect parse("serves a Upper  Tal ,Ward #3") == :serves("a", ["Upper Tal", "Ward #3"])
+  expect parse("note a Ask Pema, at the mill.") == :note("a", "Ask Pema, at the mill.")
+}
+
+test "comments and blank lines are skipped" {
+  expect parse(each("", " \t", "# site a", " #site a")) is none
+  expect parse("link a b 90% # measured in May") == :link("a", "b", 90)
+}
+
+test "names can be in Nepali or Tibetan" {
+  name = each("डाँडा", "गुम्बा२", "दर्\u{200d}या", "དགོན་པ")
+  expect parse("site {name}") == :site(name)
+}
+
+test "a site's name can't be a path, an option or the internet" {
+  expect parse("site " + each("../a", "a/b", "a\\b", ".", "-a", "a,b", "Internet")) fails BadLine {
+    ..,
+  }
+}
+
+test "a quality has to be a percentage" {
+  word = each("0%", "101%", "90", "1", "0.9", "-5%", "97.5%", "%", "99999999999999999999%")
+  expect parse("link a b {word}") fails BadLine {
+    message: "a link's quality is a whole number from 1% to 100%, not \"{word}\"",
+  }
+}
+
+test "a malformed line is refused" {
+  expect parse("site upper ridge") fails BadLine { message: "expected a line like \"site ridge\"" }
+  expect parse(
+    each("site", "gateway a b", "link a b", "serves a", "note a", "sight a")
+  ) fails BadLine { .. }
+  expect parse(each("serves a Tal,", "serves a Tal, , Kot", "note a \u{1b}[2J")) fails BadLine {
+    ..,
+  }
+}
