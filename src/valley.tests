@@ -1,0 +1,62 @@
+fn mistakes_in(text: Str) -> List<(Int?, Text)> {
+  _ = parse(text) catch e {
+    return e.mistakes.map(mistake => (mistake.line, mistake.message))
+  }
+
+  []
+}
+
+const sample = """
+  link Ridge bazaar 90%
+  serves ridge Tal, Kot
+  site Ridge
+  site bazaar
+  gateway bazaar
+  serves bazaar tal
+  note ridge Take a ladder.
+  """
+
+test "lines can come in any order, and names in any case" {
+  valley = parse(sample)
+  expect valley.sites
+    == [SiteDetails { name: "bazaar" }, SiteDetails { name: "Ridge", notes: ["Take a ladder."] }]
+  expect valley.gateways == [0] and valley.mesh.are_linked(0, 1)
+  expect valley.villages
+    == [Village { name: "Kot", sites: [1] }, Village { name: "Tal", sites: [1, 0] }]
+}
+
+test "a file from a Windows editor is read" {
+  expect parse("\u{feff}site a\r\ngateway a\r\n").name(0) == "a"
+}
+
+test "every line that can't be read is reported" {
+  expect mistakes_in("site a b\n\ngateway a\nlink a\n").map(mistake => mistake.0) == [1, 4]
+}
+
+test "every line that contradicts another is reported, in order" {
+  text = """
+    site a
+    site b
+    link a c 90%
+    link a b 90%
+    link B a 80%
+    link a A 80%
+    site B
+    serves d Tal
+    """
+  expect mistakes_in(text) == [
+    (3, "there's no site named \"c\""),
+    (5, "\"B\" and \"a\" are already linked: one line covers both directions"),
+    (6, "\"a\" can't link to itself"),
+    (7, "there's already a site named \"b\""),
+    (8, "there's no site named \"d\""),
+    (none, "no site has the internet: add a line like \"gateway bazaar\""),
+  ]
+}
+
+test "a damaged file is read or refused, and never crashes" (position: u16, new_byte: u8?) {
+  var input = copy sample.bytes
+  index = Int(position) % input.size
+  if new_byte is some(byte) { input[index] = byte } else { input.truncate(index) }
+  _ = mistakes_in(input.utf8_lossy())
+}
