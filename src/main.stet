@@ -3,14 +3,15 @@ import cli
 import file_trees
 import io
 import system
+import ./card
 import ./plan { Plan }
 import ./settings_file
 import ./valley { Invalid }
 
-// Writes forwarding tables for a valley's radio relays.
+// Writes a forwarding table and a repair card for each of a valley's radio relays.
 data Options {
   valley: cli.File,  // the file that describes the sites, links, gateways and villages
-  folder: cli.File,  // a new folder for the settings
+  folder: cli.File,  // a new folder for the settings and the cards
 }
 
 Options is cli.Cli { valley as "VALLEY", folder as "FOLDER" }
@@ -36,6 +37,7 @@ fn save(plan: Plan, folder: Path) {
         "settings/{site.name}.conf",
         fill: add => add(settings_file.text(plan, edition, relay)),
       )
+      tree.add_file("cards/{site.name}.txt", fill: add => add(card.text(plan, edition, relay)))
     }
   })
 }

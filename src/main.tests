@@ -14,11 +14,12 @@ fn has_line(path: Str, line: Str) -> Bool {
   read_file(path) is some(text) and text.lines().has(line)
 }
 
-test "each relay gets a settings file" with scenarios {
+test "each relay gets a settings file and a card" with scenarios {
   with_tool(() => {
     expect run_command("pair out").exit_code == 0
     expect has_line("out/settings/a.conf", "to b         via b      NO SAFE BACKUP")
     expect has_line("out/settings/b.conf", "to internet  via a  NO SAFE BACKUP")
+    expect has_line("out/cards/a.txt", "- Tal (its traffic stops at b)")
   })
 }
 

@@ -1,0 +1,90 @@
+// A site's repair card, as plain text that fits the width of a printed page.
+import unicode
+import unicode/wrapping
+import ./mesh { Site }
+import ./outage { Cause }
+import ./plan { Plan }
+
+const width = 72
+const indent = "  "
+
+pub fn text(plan: Plan, edition: Str, site: Site) -> Text {
+  details = plan.valley.sites[site]
+  rule = "=".repeat(width)
+  role = if plan.valley.gateways.has(site) { " (internet gateway)" } else { "" }
+  var card = """
+    {rule}
+    REPAIR CARD: {details.name}{role}
+    Settings: {details.name}.conf, edition {edition}
+    {rule}
+
+    """
+  card.add(section("IF THIS SITE GOES DARK, THESE VILLAGES LOSE SERVICE", losses(plan, site)))
+  card.add(section("RADIO LINKS TO CHECK", links(plan, site)))
+  card.add(section("DESTINATIONS WITH NO SAFE BACKUP FROM HERE", exposed_destinations(plan, site)))
+  if not details.notes.is_empty() { card.add(section("NOTES", details.notes)) }
+  card
+}
+
+// Each item is a bullet, whose later lines are indented.
+fn section(title: Str, items: [Text]) -> Text {
+  var text = "\n{title}\n"
+  if items.is_empty() { text.add("{indent}None.\n") }
+  for item in items {
+    lines =
+      wrapping.at_spaces(item, F64(width - indent.size), word => F64(unicode.display_width(word)))
+    text.add("- " + lines.join("\n{indent}") + "\n")
+  }
+
+  text
+}
+
+fn losses(plan: Plan, site: Site) -> List<Text> {
+  outage.losses(plan, site).map(loss => {
+    var causes = List<Text>()
+    for cause in loss.causes { _ = causes.push_unique(describe(plan, cause)) }
+    "{loss.village} ({causes.join("; ")})"
+  })
+}
+
+fn describe(plan: Plan, cause: Cause) -> Text {
+  match cause {
+    :site_is_dark => "served from this site"
+    :traffic_stops_at(relay) => "its traffic stops at {plan.valley.name(relay)}"
+    :replies_stop_at(relay) => "replies to it stop at {plan.valley.name(relay)}"
+  }
+}
+
+fn links(plan: Plan, site: Site) -> List<Text> {
+  plan.valley.mesh.neighbors[site].sorted_by(neighbor => neighbor.site).map(neighbor => {
+    role = if plan.to_internet.best.routes[site].hop == :via(neighbor.site) {
+      ", the preferred way to the internet"
+    } else if plan.to_internet.backups[site] == neighbor.site {
+      ", the backup way to the internet"
+    } else {
+      ""
+    }
+
+    "{plan.valley.name(neighbor.site)}: {neighbor.quality}% expected{role}"
+  })
+}
+
+fn exposed_destinations(plan: Plan, site: Site) -> List<Text> {
+  var reachable = List<Text>(), unreachable = List<Text>()
+  for destination in plan.destinations_from(site) {
+    table = plan.to(destination)
+    if table.best.routes[site].hop is :unreachable {
+      unreachable.push(plan.name(destination))
+    } else if table.backups[site] is none {
+      reachable.push(plan.name(destination))
+    }
+  }
+
+  var items = List<Text>()
+  if not reachable.is_empty() { items.push(reachable.join(", ")) }
+  if not unreachable.is_empty() {
+    items.push("Can't be reached at all: {unreachable.join(", ")}")
+  }
+
+  items
+}

@@ -1,0 +1,54 @@
+import ./valley
+
+const example: Str = embed "../examples/valley.txt"
+
+fn card_for(name: Str, description: Str) -> Text {
+  plan = Plan(valley.parse(description))
+  site = plan.valley.sites.find_where(site => site.name == name) else panic("no such site")
+  text(plan, "0badcafe", site)
+}
+
+test "a card has the losses, the links, the gaps and the notes" {
+  expect card_for("ridge", example) == """
+    ========================================================================
+    REPAIR CARD: ridge
+    Settings: ridge.conf, edition 0badcafe
+    ========================================================================
+
+    IF THIS SITE GOES DARK, THESE VILLAGES LOSE SERVICE
+    - Deurali (served from this site)
+    - Gompa Gaun (replies to it stop at dam)
+
+    RADIO LINKS TO CHECK
+    - clinic: 70% expected, the backup way to the internet
+    - dam: 85% expected, the preferred way to the internet
+    - pass: 80% expected
+
+    DESTINATIONS WITH NO SAFE BACKUP FROM HERE
+    - clinic, dam, gompa, pass
+
+    NOTES
+    - Three hours above the dam. Pema at the tea house has the key.
+
+    """
+}
+
+test "a card says so when no village loses service" {
+  expect card_for("dam", example).contains("LOSE SERVICE\n  None.\n")
+}
+
+test "a gateway's card says what it is, and gives each cause once" {
+  lines = card_for("bazaar", example).lines()
+  expect lines.has("REPAIR CARD: bazaar (internet gateway)")
+  expect lines.has("- Dhara (its traffic stops at school)")
+}
+
+test "unreachable destinations are listed apart" {
+  lines = card_for("b", "site a\nsite b\nsite c\ngateway a\nlink b c 90%").lines()
+  expect lines.last_items(2) == ["- c", "- Can't be reached at all: internet, a"]
+}
+
+test "a long note is wrapped to the page" {
+  card = card_for("a", "site a\ngateway a\nnote a " + "Go uphill. ".repeat(40))
+  expect card.lines().all(line => line.size <= 72) and card.count("uphill") == 40
+}
