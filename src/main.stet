@@ -6,6 +6,7 @@ import system
 import ./card
 import ./plan { Plan }
 import ./settings_file
+import ./summary
 import ./valley { Invalid }
 
 // Writes a forwarding table and a repair card for each of a valley's radio relays.
@@ -23,8 +24,7 @@ table Exit       | code: u8 {
 }
 
 // The folder appears whole or not at all, and never replaces one that has files in it.
-fn save(plan: Plan, folder: Path) {
-  edition = plan.edition()
+fn save(plan: Plan, edition: Str, folder: Path) {
   options = system.TreeOptions {
     max_total_bytes: Size.largest(),
     mode: 0o666,
@@ -60,8 +60,11 @@ fn main() -> u8 {
   file = options.valley.path()
   text = io.read_text(file) catch e { return report(:cannot_read, "{e}") }
   plan = Plan(valley.parse(text) catch e { return report_mistakes(file.display(), e) })
+  for warning in summary.warnings(plan) { io.print_error("relays: warning: {warning}") }
+
+  edition = plan.edition()
   folder = options.folder.path()
-  save(plan, folder) catch e {
+  save(plan, edition, folder) catch e {
     reason = if e.code == "exists" {
       "it already exists, so choose a new name"
     } else {
@@ -71,5 +74,8 @@ fn main() -> u8 {
     return report(:cannot_write, "can't create the folder {folder.display()}: {reason}")
   }
 
+  sites = plan.valley.sites.size.with_noun("site", "sites")
+  Console.print("Wrote the settings and repair cards for {sites}, edition {edition}.")
+  Console.print(summary.coverage(plan))
   0
 }

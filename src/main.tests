@@ -23,6 +23,43 @@ test "each relay gets a settings file and a card" with scenarios {
   })
 }
 
+test "the summary counts the routes, and gives the files' edition" with scenarios {
+  with_tool(() => {
+    write_file("triangle", pair + "site c\nlink a c 90%\nlink b c 90%")
+    expect run_command("triangle out") == CommandResult {
+      stdout: """
+        Wrote the settings and repair cards for 3 sites, edition e70e3f7d.
+        Routes: 4 with a backup, 5 with no safe backup, 0 unreachable.
+
+        """,
+    }
+
+    expect has_line("out/settings/c.conf", "edition e70e3f7d")
+    expect has_line("out/cards/c.txt", "Settings: c.conf, edition e70e3f7d")
+  })
+}
+
+test "a site with no way to a gateway gets its files, and a warning" with scenarios {
+  with_tool(() => {
+    write_file("split", pair + "site c\nserves c Far")
+    run = run_command("split out")
+    expect run.exit_code == 0 and run.stdout.contains("5 unreachable")
+    expect run.stderr == """
+      relays: warning: no links lead from the site "c" to a gateway
+      relays: warning: the village "Far" has no service even with every site working
+
+      """
+    expect has_line("out/settings/c.conf", "to internet  UNREACHABLE  NO SAFE BACKUP")
+  })
+}
+
+test "a valley with no villages gets a warning" with scenarios {
+  with_tool(() => {
+    expect run_command("other out").stderr
+      == "relays: warning: no site serves a village, so no card will name one\n"
+  })
+}
+
 test "a valley with mistakes writes nothing" with scenarios {
   with_tool(() => {
     write_file("bad", "site a\nlink a b 90%\n")
@@ -52,7 +89,8 @@ test "new settings are never mixed with old ones" with scenarios {
   with_tool(() => {
     expect run_command("pair out").exit_code == 0
     before = read_file("out/settings/a.conf")
-    expect run_command("other out") == CommandResult {
+    write_file("grown", pair + "site c\nlink a c 90%")
+    expect run_command("grown out") == CommandResult {
       exit_code: 3,
       stderr: "relays: can't create the folder out: it already exists, so choose a new name\n",
     }
