@@ -3,18 +3,24 @@ import ./forwarding { Forwarding }
 import ./mesh { Mesh, Site }
 import ./paths { BestPaths }
 
+// How many things may fail at once without any risk of a loop.
+pub type Caution = one_fault | any_faults
+
 // What a round of choosing asks of a backup. One that `rescues` is safe, and also gets traffic
 // through while the preferred neighbor is dark. One that's only `safe` still covers a lost link.
 type Standard = rescues | safe
 
-spec fn backups_are_neighbors(mesh: Mesh, table: Forwarding) -> Bool {
+spec fn backups_are_allowed(mesh: Mesh, caution: Caution, table: Forwarding) -> Bool {
   every relay, backup in table.backups {
-    if backup is some(next) { mesh.are_linked(relay, next) }
+    if backup is some(next) {
+      mesh.are_linked(relay, next) and caution.allows(table.best, relay, next)
+    }
   }
 }
 
 spec fn overlooks_no_backup(
   mesh: Mesh,
+  caution: Caution,
   table: Forwarding,
   relay: Site,
   standard: Standard,
@@ -22,57 +28,100 @@ spec fn overlooks_no_backup(
   if relay < table.backups.size
       and table.backups.size == mesh.neighbors.size
       and table.backups[relay] is none {
-    every neighbor in mesh.neighbors[relay] { not meets(table, relay, neighbor.site, standard) }
+    every neighbor in mesh.neighbors[relay] {
+      not meets(table, caution, relay, neighbor.site, standard)
+    }
   }
 }
 
-pub fn plan(mesh: Mesh, targets: [Site]) -> Forwarding {
+// However many things fail, and whichever of its two hops each relay takes, traffic never visits a
+// relay twice.
+pub proof fn any_faults_never_loop(mesh: Mesh, targets: [Site], visited: [Site]) {
+  claim if plan(mesh, targets, :any_faults) returns table and takes_listed_hops(table, visited) {
+    every j in 0..visited.size {
+      every i in 0..j { visited[i] != visited[j] }
+    }
+  }
+
+  if plan(mesh, targets, :any_faults) returns table and takes_listed_hops(table, visited) {
+    keeps_getting_nearer(mesh, table, visited)
+  }
+}
+
+spec fn takes_listed_hops(table: Forwarding, visited: [Site]) -> Bool {
+  every relay in visited {
+    relay < table.backups.size and relay < table.best.routes.size
+  }
+    and every i in 1..visited.size {
+      table.best.routes[visited[i - 1]].hop == :via(visited[i])
+        or table.backups[visited[i - 1]] == visited[i]
+    }
+}
+
+proof fn keeps_getting_nearer(mesh: Mesh, table: Forwarding, visited: [Site]) {
+  require backups_are_allowed(mesh, :any_faults, table), takes_listed_hops(table, visited)
+  claim every j in 0..visited.size {
+    every i in 0..j { is_nearer(table.best, visited[j], visited[i]) }
+  }
+
+  if visited.size > 1 {
+    keeps_getting_nearer(mesh, table, visited[..visited.size - 1])
+  }
+}
+
+pub fn plan(mesh: Mesh, targets: [Site], caution: Caution = :one_fault) -> Forwarding {
   claim result.best == BestPaths.to(mesh, targets)
 
-  // A backup is at the other end of one of the relay's own links.
-  claim backups_are_neighbors(mesh, result)
+  // A backup is at the other end of one of the relay's own links, and the caution allows it.
+  claim backups_are_allowed(mesh, caution, result)
 
-  // A relay goes without a backup only if none of its neighbors is safe.
+  // A relay goes without a backup only if none of its neighbors is both safe and allowed.
   claim every relay, backup in result.backups {
     if backup is none {
-      every neighbor in mesh.neighbors[relay] { not result.is_safe_backup(relay, neighbor.site) }
+      every neighbor in mesh.neighbors[relay] {
+        not (caution.allows(result.best, relay, neighbor.site)
+          and result.is_safe_backup(relay, neighbor.site))
+      }
     }
   }
 
   var table = Forwarding.without_backups(BestPaths.to(mesh, targets))
 
   // One relay's backup can rule out another's, so the most useful ones are chosen first.
-  fill_gaps(edit table, mesh, :rescues)
-  fill_gaps(edit table, mesh, :safe)
+  fill_gaps(edit table, mesh, caution, :rescues)
+  fill_gaps(edit table, mesh, caution, :safe)
   table
 }
 
 // Gives a backup to every relay that can have one of this standard.
-fn fill_gaps(edit table: Forwarding, mesh: Mesh, standard: Standard) {
+fn fill_gaps(edit table: Forwarding, mesh: Mesh, caution: Caution, standard: Standard) {
   require table.backups.size == mesh.neighbors.size
-  proved require backups_are_neighbors(mesh, table)
-  claim table.best == old table.best and backups_are_neighbors(mesh, table)
-  claim every relay in 0..table.backups.size { overlooks_no_backup(mesh, table, relay, standard) }
+  proved require backups_are_allowed(mesh, caution, table)
+  claim table.best == old table.best and backups_are_allowed(mesh, caution, table)
+  claim every relay in 0..table.backups.size {
+    overlooks_no_backup(mesh, caution, table, relay, standard)
+  }
 
   // Of two relays that can't both have the other, the farther one has the weaker link, and so the
   // greater need.
   relays =
     List.filled_by(mesh.site_count(), site => site).sorted_by(site => -table.best.routes[site].cost)
 
-  // A new backup can open a way out for a relay that was passed over, so repeat until none is
-  // added.
   prove every site in 0..mesh.neighbors.size { relays.has(site) }
+
+  // A new backup can open a way out for a relay that was passed over, so this may take many passes.
   loop {
-    invariant table.best == old table.best and backups_are_neighbors(mesh, table)
+    invariant table.best == old table.best and backups_are_allowed(mesh, caution, table)
 
     var has_added = false
     for done, relay in relays {
-      invariant table.best == old table.best and backups_are_neighbors(mesh, table)
-      invariant has_added
-        or every earlier in relays[..done] { overlooks_no_backup(mesh, table, earlier, standard) }
+      invariant table.best == old table.best and backups_are_allowed(mesh, caution, table)
+      invariant has_added or every earlier in relays[..done] {
+        overlooks_no_backup(mesh, caution, table, earlier, standard)
+      }
 
       if table.backups[relay] is none
-          and cheapest_backup(table, mesh, relay, standard) is some(backup) {
+          and cheapest_backup(table, mesh, caution, relay, standard) is some(backup) {
         table.add_backup(relay, backup)
         has_added = true
       }
@@ -82,24 +131,48 @@ fn fill_gaps(edit table: Forwarding, mesh: Mesh, standard: Standard) {
   }
 }
 
-fn cheapest_backup(table: Forwarding, mesh: Mesh, relay: Site, standard: Standard) -> Site? {
+fn cheapest_backup(
+  table: Forwarding,
+  mesh: Mesh,
+  caution: Caution,
+  relay: Site,
+  standard: Standard,
+) -> Site? {
   require table.backups.size == mesh.neighbors.size, relay < mesh.neighbors.size
   claim match result {
     some(backup) => mesh.are_linked(relay, backup)
       and backup < table.backups.size
+      and caution.allows(table.best, relay, backup)
       and table.is_safe_backup(relay, backup)
-    none => overlooks_no_backup(mesh, table, relay, standard)
+    none => overlooks_no_backup(mesh, caution, table, relay, standard)
   }
 
   candidates =
-    mesh.neighbors[relay].filter(neighbor => meets(table, relay, neighbor.site, standard))
+    mesh.neighbors[relay].filter(neighbor => meets(table, caution, relay, neighbor.site, standard))
   candidates.min_by(
     neighbor => (neighbor.cost() + table.best.routes[neighbor.site].cost, neighbor.site)
   )?.site
 }
 
-fn meets(table: Forwarding, relay: Site, backup: Site, standard: Standard) -> Bool {
-  table.is_safe_backup(relay, backup) and (standard is :safe or rescues(table, relay, backup))
+fn Caution.allows(self, best: BestPaths, relay: Site, backup: Site) -> Bool {
+  self is :one_fault or is_nearer(best, backup, relay)
+}
+
+// Sites' numbers break ties, so that one of two equally distant relays can back up the other.
+fn is_nearer(best: BestPaths, site: Site, other: Site) -> Bool {
+  (best.routes[site].cost, site) < (best.routes[other].cost, other)
+}
+
+fn meets(
+  table: Forwarding,
+  caution: Caution,
+  relay: Site,
+  backup: Site,
+  standard: Standard,
+) -> Bool {
+  caution.allows(table.best, relay, backup)
+    and table.is_safe_backup(relay, backup)
+    and (standard is :safe or rescues(table, relay, backup))
 }
 
 fn rescues(table: Forwarding, relay: Site, backup: Site) -> Bool {

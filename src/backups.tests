@@ -5,6 +5,11 @@ test "the two relays on the far side of a ring back each other up" {
   expect plan(ring, [0]).backups == [none, none, 3, 2, none]
 }
 
+test "against any number of faults, only one of them backs up the other" {
+  ring = mesh_of(5, [(0, 1, 90), (1, 2, 90), (2, 3, 90), (3, 4, 90), (4, 0, 90)])
+  expect plan(ring, [0], :any_faults).backups == [none, none, none, 2, none]
+}
+
 test "when only one of two relays can have the other, the farther one does" {
   expect plan(mesh_of(3, [(0, 1, 90), (0, 2, 70), (1, 2, 90)]), [0]).backups == [none, none, 1]
   expect plan(mesh_of(3, [(0, 1, 70), (0, 2, 90), (1, 2, 90)]), [0]).backups == [none, 2, none]
@@ -57,6 +62,17 @@ test "no lost site or link makes a packet loop" (
       ends = [link.a, link.b]
       expect comes_to_rest(table, start, (from, to) => ends.has(from) and ends.has(to))
     }
+  }
+}
+
+test "against any number of faults, no set of dark sites makes a packet loop" (
+  links: List<SampleLink>,
+  target: SampleSite,
+  dark: List<SampleSite>,
+) {
+  table = plan(sample_mesh(links), [target], :any_faults)
+  for start in 0..site_count {
+    expect comes_to_rest(table, start, (_, to) => dark.any(site => site == to))
   }
 }
 

@@ -13,6 +13,7 @@ import ./valley { Invalid }
 data Options {
   valley: cli.File,  // the file that describes the sites, links, gateways and villages
   folder: cli.File,  // a new folder for the settings and the cards
+  strict: Bool,      // list fewer backups, so that none can loop even if many things fail at once
 }
 
 Options is cli.Cli { valley as "VALLEY", folder as "FOLDER" }
@@ -59,7 +60,8 @@ fn main() -> u8 {
   options = cli.read<Options>("relays") catch e { return cli.report(e) }
   file = options.valley.path()
   text = io.read_text(file) catch e { return report(:cannot_read, "{e}") }
-  plan = Plan(valley.parse(text) catch e { return report_mistakes(file.display(), e) })
+  described = valley.parse(text) catch e { return report_mistakes(file.display(), e) }
+  plan = Plan(described, if options.strict { :any_faults } else { :one_fault })
   for warning in summary.warnings(plan) { io.print_error("relays: warning: {warning}") }
 
   edition = plan.edition()

@@ -39,6 +39,20 @@ test "the summary counts the routes, and gives the files' edition" with scenario
   })
 }
 
+test "--strict drops a backup that could loop if two sites went dark" with scenarios {
+  with_tool(() => {
+    write_file(
+      "ring",
+      pair + "site c\nsite d\nsite e\nlink b c 90%\nlink c d 90%\nlink d e 90%\nlink e a 90%",
+    )
+    expect run_command("ring usual").exit_code == 0
+      and run_command("--strict ring strict").exit_code == 0
+    expect has_line("usual/settings/c.conf", "to internet  via b  backup d")
+    expect has_line("strict/settings/c.conf", "to internet  via b  NO SAFE BACKUP")
+    expect has_line("strict/settings/d.conf", "to internet  via e  backup c")
+  })
+}
+
 test "a site with no way to a gateway gets its files, and a warning" with scenarios {
   with_tool(() => {
     write_file("split", pair + "site c\nserves c Far")

@@ -1,6 +1,6 @@
 // A valley with the forwarding for each of its destinations.
 import xxh
-import ./backups
+import ./backups { Caution }
 import ./forwarding { Forwarding }
 import ./mesh { Site }
 import ./statements
@@ -14,9 +14,9 @@ pub type Plan {
   pub readonly to_site: List<Forwarding>,
 }
 
-pub fn Plan.new(take valley: Valley) -> Plan {
-  to_internet = backups.plan(valley.mesh, valley.gateways)
-  to_site = List.filled_by(valley.sites.size, site => backups.plan(valley.mesh, [site]))
+pub fn Plan.new(take valley: Valley, caution: Caution = :one_fault) -> Plan {
+  to_internet = backups.plan(valley.mesh, valley.gateways, caution)
+  to_site = List.filled_by(valley.sites.size, site => backups.plan(valley.mesh, [site], caution))
   Plan { valley, to_internet, to_site }
 }
 
