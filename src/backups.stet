@@ -107,15 +107,10 @@ fn fill_gaps(edit table: Forwarding, mesh: Mesh, caution: Caution, standard: Sta
   relays =
     List.filled_by(mesh.site_count(), site => site).sorted_by(site => -table.best.routes[site].cost)
 
-  prove every site in 0..mesh.neighbors.size { relays.has(site) }
-
   // A new backup can open a way out for a relay that was passed over, so this may take many passes.
   loop {
-    invariant table.best == old table.best and backups_are_allowed(mesh, caution, table)
-
     var has_added = false
     for done, relay in relays {
-      invariant table.best == old table.best and backups_are_allowed(mesh, caution, table)
       invariant has_added or every earlier in relays[..done] {
         overlooks_no_backup(mesh, caution, table, earlier, standard)
       }

@@ -115,7 +115,6 @@ pub fn Forwarding.journey(self, fault: Fault, start: Site) -> List<Site> {
     invariant visited.first() == start
       and visited.last() == at
       and visited.size <= @best.routes.size
-    invariant every relay in visited { relay < @best.routes.size }
     invariant every i in 1..visited.size {
       forwards_to(@best.routes, @backups, fault, visited[i - 1]) == visited[i]
     }
@@ -124,10 +123,8 @@ pub fn Forwarding.journey(self, fault: Fault, start: Site) -> List<Site> {
       every i in 0..j { visited[i] != visited[j] }
     }
 
-    prove not visited.has(next) by {
-      going_back_is_a_trap(@best.routes, @backups, fault, visited, next)
-    }
-
+    // If `next` had been visited, the relays so far would be a trap.
+    prove not visited.has(next)
     visited.push(next)
     proof pigeonhole_in_range(visited, relay => relay, 0, @best.routes.size)
     at = next

@@ -80,15 +80,6 @@ pub fn BestPaths.to(mesh: Mesh, targets: [Site]) -> BestPaths {
   var routes = List<Route>(), waiting = Heap<(Size, Site)>()
   for site in 0..mesh.site_count() {
     invariant routes.size == site
-    invariant every at, route in routes {
-      route.cost == 0 and route.hop == if targets.has(at) { :arrived } else { :unreachable }
-    }
-
-    invariant every at in 0..site {
-      if targets.has(at) { waiting.items().has((0, at)) }
-    }
-
-    invariant every entry in waiting.items() { entry.1 < site and targets.has(entry.1) }
 
     if targets.has(site) {
       routes.push(Route { hop: :arrived, cost: 0 })
@@ -100,12 +91,7 @@ pub fn BestPaths.to(mesh: Mesh, targets: [Site]) -> BestPaths {
 
   while waiting.pop((a, b) => a < b) is some((cost, site)) {
     invariant routes.size == mesh.neighbors.size and leads_downhill(routes)
-    invariant every at, route in routes { (route.hop is :arrived) == targets.has(at) }
-    invariant every route in routes {
-      if route.hop is :arrived { route.cost == 0 }
-    }
 
-    invariant every at in 0..routes.size { uses_a_link(mesh, routes, at) }
     invariant every entry in waiting.items() {
       entry.1 < routes.size and routes[entry.1].hop is not :unreachable
     }
@@ -116,17 +102,12 @@ pub fn BestPaths.to(mesh: Mesh, targets: [Site]) -> BestPaths {
 
     if cost != routes[site].cost { continue }  // A cheaper path has been found since.
     for done, neighbor in mesh.neighbors[site] {
-      invariant routes.size == mesh.neighbors.size and leads_downhill(routes)
       invariant routes[site].cost == cost and routes[site].hop is not :unreachable
-      invariant every at, route in routes { (route.hop is :arrived) == targets.has(at) }
       invariant every route in routes {
         if route.hop is :arrived { route.cost == 0 }
       }
 
       invariant every at in 0..routes.size { uses_a_link(mesh, routes, at) }
-      invariant every entry in waiting.items() {
-        entry.1 < routes.size and routes[entry.1].hop is not :unreachable
-      }
 
       invariant every at, route in routes {
         at == site or waiting.items().has((route.cost, at)) or is_settled(mesh, routes, at)
@@ -171,11 +152,11 @@ pub fn BestPaths.path_from(self, start: Site) -> List<Site> {
   while @routes[at].hop is :via(next) {
     decreases @routes[at].cost
     invariant path.first() == start and path.last() == at
+
+    // Costs only fall along the path, so the next relay can't be one that it has visited.
     invariant every site in path {
       site < @routes.size and @routes[site].cost >= @routes[at].cost
     }
-
-    invariant @routes[start].hop is :unreachable or @routes[at].hop is not :unreachable
 
     path.push(next)
     at = next

@@ -31,25 +31,6 @@ proof fn runs_downhill_out_of(
   }
 }
 
-proof fn going_back_is_a_trap(
-  routes: [Route],
-  backups: [Site?],
-  fault: Fault,
-  visited: [Site],
-  next: Site,
-) {
-  require visited.size > 0, forwards_to(routes, backups, fault, visited[visited.size - 1]) == next
-  require every i in 1..visited.size {
-    forwards_to(routes, backups, fault, visited[i - 1]) == visited[i]
-  }
-
-  claim if visited.has(next) { is_trap(routes, backups, fault, visited) }
-
-  prove every i in 0..visited.size - 1 {
-    forwards_to(routes, backups, fault, visited[i]) == visited[i + 1]
-  }
-}
-
 // Traffic that comes to an end didn't start in a trap.
 proof fn journey_is_outside(
   routes: [Route],
@@ -94,8 +75,8 @@ proof fn safe_backup_adds_no_trap(before: Forwarding, relay: Site, backup: Site)
   prove every fault: Fault {
     every group: List<Site> { not is_trap(routes, backups, fault, group) }
   } by {
-    prove not is_trap(routes, before.backups, fault, group)
     if is_trap(routes, backups, fault, group) {
+      // Nothing else has changed, so a new trap has to use the new entry.
       prove group.has(relay) and group.has(backup) and fault.blocks(relay, routes[relay].hop)
       way_out = if fault is :dark_site(_) { before.journey(fault, backup) } else { path }
       journey_is_outside(routes, backups, fault, way_out, group)
