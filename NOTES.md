@@ -5,15 +5,36 @@
    each is the other's backup. Each one's best path avoids the other, as the spec asks. But when E
    goes dark, they pass traffic back and forth. The spec also says that backups can't loop, so we
    list only one of those two, and mark the other relay as having no safe backup.
-2. **Should backups be safe when several things fail at once?** In a ring, the two relays on the far
-   side back each other up. That saves their villages when either side fails, but they loop if both
-   sides do. We keep such backups, since ruling them out costs service in the commoner case.
+2. **Should `--strict` be the default?** In a ring, the two relays on the far side back each other up.
+   That saves their villages when either side fails, but they loop if both sides do. Two gateways
+   that back each other up likewise loop if both uplinks fail. We keep such backups, since ruling
+   them out costs service in the commoner case of one fault. `--strict` rules them out.
 3. **Which format do the relays read?** The spec names no firmware, so the settings are plain text.
 
 ## Rules that must always hold
 1. Following the preferred hops reaches the destination, and never visits a relay twice.
 2. A backup is listed only if its own best path avoids the relay that is using it.
-3. When a site, a link or an uplink fails, traffic never goes round in a loop.
+3. When a site, a link or an uplink fails, traffic never goes round in a loop. With `--strict`, it
+   never does however many fail.
 4. A destination with no safe backup is plainly marked, and a safe backup is never overlooked.
 5. A site's card names exactly the villages that lose service when that site goes dark.
 6. Nobody carries a half-written or mixed set of settings up a mountain.
+
+## Other rules that a user would notice
+- A link costs 100,000 divided by its quality in percent, rounded to the nearest whole number.
+- Between equally cheap paths, a relay prefers the neighbor that's nearer to the destination, and then
+  the one whose name comes first. The order of the file's lines never changes a table.
+- All uplinks count as equally good, and traffic between two sites never goes through the internet.
+- A gateway's backup for the internet is a neighbor whose best path leads to another gateway.
+- A backup that gets traffic through while the preferred neighbor is dark beats one that only covers a
+  lost link. Relays choose in turn, the farthest from the destination first, and each takes the
+  cheapest that's open to it then. So if only one of two relays can have the other, it's usually the
+  farther one.
+- With `--strict`, of two equally distant relays, the one whose name comes first counts as nearer.
+- A site with no links to a gateway still gets its files, with a warning. A village that never has
+  service gets a warning, and is on no card. A valley with no villages gets a warning too.
+- Names of sites and villages match whatever their case. A site's name has letters, digits, `_` and
+  `-`, can't start with `-`, and can't be `internet`.
+- A repeated site or link is a mistake, and so is a link from a site to itself. A repeated `gateway` or
+  `serves` isn't.
+- The file is UTF-8. A comment starts with `#` at the start of a line, or with a `#` that stands alone.
