@@ -67,13 +67,11 @@ fn main() -> u8 {
   edition = plan.edition()
   folder = options.folder.path()
   save(plan, edition, folder) catch e {
-    reason = if e.code == "exists" {
-      "it already exists, so choose a new name"
-    } else {
-      e.operator_message()
+    if e.code == "exists" {
+      return report(:cannot_write, "{folder.display()} already exists, so choose a new name")
     }
 
-    return report(:cannot_write, "can't create the folder {folder.display()}: {reason}")
+    return report(:cannot_write, "can't create the folder: {e.operator_message()}")
   }
 
   sites = plan.valley.sites.size.with_noun("site", "sites")

@@ -106,10 +106,19 @@ test "new settings are never mixed with old ones" with scenarios {
     write_file("grown", pair + "site c\nlink a c 90%")
     expect run_command("grown out") == CommandResult {
       exit_code: 3,
-      stderr: "relays: can't create the folder out: it already exists, so choose a new name\n",
+      stderr: "relays: out already exists, so choose a new name\n",
     }
 
     expect read_file("out/settings/a.conf") == before and read_file("out/settings/c.conf") is none
+  })
+}
+
+test "a folder that can't be created is named once" with scenarios {
+  with_tool(() => {
+    expect run_command("pair no/out") == CommandResult {
+      exit_code: 3,
+      stderr: "relays: can't create the folder: no/out: no such file or folder\n",
+    }
   })
 }
 
