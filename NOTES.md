@@ -30,6 +30,8 @@
   lost link. Relays choose in turn, the farthest from the destination first, and each takes the
   cheapest that's open to it then. So if only one of two relays can have the other, it's usually the
   farther one.
+- A backup costs the relay's link to it plus its own best path. Between equally cheap backups, and
+  between equally distant relays that are waiting to choose, the name that comes first wins.
 - With `--strict`, of two equally distant relays, the one whose name comes first counts as nearer.
 - A site with no links to a gateway still gets its files, with a warning. A village that never has
   service gets a warning, and is on no card. A valley with no villages gets a warning too.

@@ -1,4 +1,4 @@
-import ./samples { SampleLink, SampleSite, mesh_of, sample_mesh, site_count, usable }
+import ./samples { SampleLink, SampleSite, mesh_of, sample_mesh, seeded_links, site_count, usable }
 
 test "the two relays on the far side of a ring back each other up" {
   ring = mesh_of(5, [(0, 1, 90), (1, 2, 90), (2, 3, 90), (3, 4, 90), (4, 0, 90)])
@@ -18,6 +18,23 @@ test "when only one of two relays can have the other, the farther one does" {
 test "a backup that gets round the preferred neighbor beats a cheaper one that doesn't" {
   mesh = mesh_of(4, [(0, 1, 90), (1, 2, 90), (1, 3, 90), (2, 3, 90), (3, 0, 10)])
   expect plan(mesh, [0]).backups == [none, none, 3, 0]
+}
+
+test "a backup's cost includes the relay's own link to it" {
+  (g, r, a, b) = (0, 1, 2, 3)
+  mesh = mesh_of(4, [(r, g, 60), (a, g, 100), (b, g, 90), (r, a, 10), (r, b, 100)])
+  expect plan(mesh, [g], each(Caution.all)).backups[r] == b
+}
+
+test "a backup's cost includes the rest of its path" {
+  (g, r, a, b) = (0, 1, 2, 3)
+  mesh = mesh_of(4, [(r, g, 60), (a, g, 65), (b, g, 100), (r, a, 100), (r, b, 90)])
+  expect plan(mesh, [g], each(Caution.all)).backups[r] == b
+}
+
+test "of two equally cheap backups, the lower-numbered one is chosen" {
+  mesh = mesh_of(4, [(1, 0, 50), (3, 0, 100), (2, 0, 80), (1, 3, 80), (1, 2, 100)])
+  expect plan(mesh, [0], each(Caution.all)).backups[1] == 2
 }
 
 test "backups form a chain toward the only way out" {
@@ -110,5 +127,82 @@ test "no other choice of backups would save more relays from a dark site" (
         expect (table.trace(:dark_site(dark), start) is :delivered(_)) == saved.has(start)
       }
     }
+  }
+}
+
+// Returns where a packet stops while `dark` is dark, or none if it never does.
+fn last_stop(table: Forwarding, backups: [Int?], dark: Int, start: Int) -> Int? {
+  var at = start
+  for _ in 0..site_count {
+    next = preferred(table, at) else return at
+    at = if next == dark { backups[at] else return at } else { next }
+  }
+
+  none
+}
+
+// Chooses the backups as NOTES.md says, by trying each one out.
+fn model_backups(table: Forwarding, links: [SampleLink], is_strict: Bool) -> List<Int?> {
+  routes = table.best.routes
+  turns = List.filled_by(site_count, site => site).sorted_by(site => (-routes[site].cost, site))
+  var backups: List<Int?> = List.filled(site_count, none)
+  for must_get_through in [true, false] {
+    for _pass in 0..site_count {
+      for relay in turns {
+        if backups[relay] is not none or routes[relay].hop is :unreachable { continue }
+        var offers = List<(Int, Int)>()
+        for link in links {
+          other: Int = if link.a == relay {
+            link.b
+          } else if link.b == relay {
+            link.a
+          } else {
+            continue
+          }
+
+          if preferred(table, relay) == other or not best_path_avoids(table, other, relay) {
+            continue
+          }
+
+          if is_strict and (routes[other].cost, other) > (routes[relay].cost, relay) { continue }
+          if preferred(table, relay) is some(dark) {
+            var tried = copy backups
+            tried[relay] = other
+            stop = last_stop(table, tried, dark, relay) else continue
+            if must_get_through and routes[stop].hop is not :arrived { continue }
+          }
+
+          offers.push((link.quality.cost + routes[other].cost, other))
+        }
+
+        backups[relay] = offers.min()?.1
+      }
+    }
+  }
+
+  backups
+}
+
+fn expect_model_backups(links: [SampleLink], targets: [Site], caution: Caution) {
+  table = plan(sample_mesh(links), targets, caution)
+  expected = model_backups(table, usable(links), caution is :any_faults)
+  for relay in 0..site_count {
+    expect (table.backups[relay] else -1) == (expected[relay] else -1)
+  }
+}
+
+test "each relay has the backup that the model chooses" (
+  links: List<SampleLink>,
+  a: SampleSite,
+  b: SampleSite,
+  caution: Caution,
+) {
+  expect_model_backups(links, [a, b], caution)
+}
+
+test "so does each relay of a well-linked mesh" {
+  for seed in 0..300 {
+    targets: List<Site> = if seed % 3 == 0 { [0, 1] } else { [0] }
+    for caution in Caution.all { expect_model_backups(seeded_links(seed), targets, caution) }
   }
 }

@@ -1,4 +1,4 @@
-import ./samples { SampleLink, SampleSite, mesh_of, sample_mesh, site_count, usable }
+import ./samples { SampleLink, SampleSite, mesh_of, sample_mesh, seeded_links, site_count, usable }
 
 test "two good links beat one poor link" {
   best = BestPaths.to(mesh_of(3, [(0, 2, 30), (0, 1, 90), (1, 2, 90)]), [2])
@@ -42,5 +42,29 @@ test "each cost matches a search of all paths" (
     route = best.routes[site]
     found: Int? = if route.hop is :unreachable { none } else { route.cost }
     expect found == cheapest(usable(links), [a, b], site, [])
+  }
+}
+
+test "each hop is the cheapest, then the nearer, and then the lower-numbered neighbor" {
+  for seed in 0..300 {
+    links = usable(seeded_links(seed))
+    routes = BestPaths.to(sample_mesh(links), [seed % site_count]).routes
+    for site, route in routes {
+      :via(next) = route.hop else continue
+      var offers = List<(Int, Int, Int)>()
+      for link in links {
+        other: Int = if link.a == site {
+          link.b
+        } else if link.b == site {
+          link.a
+        } else {
+          continue
+        }
+
+        offers.push((link.quality.cost + routes[other].cost, routes[other].cost, other))
+      }
+
+      expect offers.min()?.2 == next
+    }
   }
 }

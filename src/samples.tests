@@ -1,4 +1,5 @@
 // Small meshes for the tests of several modules.
+import random
 import ./mesh { Mesh, Quality }
 
 pub const site_count = 7
@@ -24,6 +25,16 @@ pub fn usable(links: [SampleLink]) -> List<SampleLink> {
   }
 
   kept
+}
+
+// Generated lists tend to be short, and a relay only has a choice when it has several links.
+pub fn seeded_links(seed: Int) -> List<SampleLink> {
+  var rng = random.new(u64(seed))
+  List.filled_by(8 + seed % 16, _ => SampleLink {
+    a: rng.below(site_count),
+    b: rng.below(site_count),
+    quality: SampleQuality.all[rng.below(SampleQuality.all.size)],
+  })
 }
 
 pub fn sample_mesh(links: [SampleLink]) -> Mesh {
