@@ -43,11 +43,16 @@ pub spec fn forwards_to(routes: [Route], backups: [Site?], fault: Fault, relay: 
     :unreachable => none
     :arrived => if fault is :lost_uplink(site) and site == relay { backups[relay] } else { none }
     :via(next) => {
-      is_cut =
+      is_lost =
         fault is :lost_link(a, b) and ((a == relay and b == next) or (a == next and b == relay))
-      if is_cut or fault == :dark_site(next) { backups[relay] } else { next }
+      if is_lost or fault == :dark_site(next) { backups[relay] } else { next }
     }
   }
+}
+
+// The fault keeps traffic from going directly from one relay to the other.
+pub spec fn is_cut(fault: Fault, from: Site, to: Site) -> Bool {
+  fault == :dark_site(to) or fault == :lost_link(from, to) or fault == :lost_link(to, from)
 }
 
 // Each relay in the group forwards to another of them.
@@ -73,6 +78,26 @@ pub fn Fault.blocks(self, relay: Site, hop: Hop) -> Bool {
     :lost_link(a, b) => (relay == a and hop == :via(b)) or (relay == b and hop == :via(a))
     :lost_uplink(site) => relay == site and hop is :arrived
   }
+}
+
+// Where traffic is after this many hops, or where it stopped before then.
+pub spec fn after_hops(table: Forwarding, fault: Fault, start: Site, hops: Int) -> Site {
+  if hops <= 0 { return start }
+  next = forwards_to(table.best.routes, table.backups, fault, start) else return start
+  after_hops(table, fault, next, hops - 1)
+}
+
+// Where traffic stops. It never visits a relay twice, so one hop for each relay is enough.
+pub spec fn last_stop(table: Forwarding, fault: Fault, start: Site) -> Site {
+  after_hops(table, fault, start, table.best.routes.size)
+}
+
+// Traffic stops at a target, and that isn't a gateway whose uplink has failed.
+pub spec fn gets_through(table: Forwarding, fault: Fault, start: Site) -> Bool {
+  last = last_stop(table, fault, start)
+  table.best.routes.get(last) is some(route)
+    and route.hop is :arrived
+    and fault != :lost_uplink(last)
 }
 
 pub fn Forwarding.without_backups(take best: BestPaths) -> Forwarding {
@@ -102,12 +127,15 @@ pub fn Forwarding.journey(self, fault: Fault, start: Site) -> List<Site> {
   require start < @best.routes.size
   claim terminates
   claim result.first() == start and is_journey(@best.routes, @backups, fault, result)
-  claim every relay in result { relay < @best.routes.size }
+  claim result.size <= @best.routes.size and every relay in result { relay < @best.routes.size }
 
   // Traffic never visits a relay twice.
   claim every j in 0..result.size {
     every i in 0..j { result[i] != result[j] }
   }
+
+  // It never enters a dark site, or crosses a lost link.
+  claim every i in 1..result.size { not is_cut(fault, result[i - 1], result[i]) }
 
   var visited: List<Site> = [start], at = start
   while @next_hop(fault, at) is some(next) {
@@ -136,8 +164,14 @@ pub fn Forwarding.journey(self, fault: Fault, start: Site) -> List<Site> {
 // Says where traffic from `start` ends up.
 pub fn Forwarding.trace(self, fault: Fault, start: Site) -> Outcome {
   require start < @best.routes.size
+  claim (result is :delivered(_)) == gets_through(self, fault, start)
+  claim match result {
+    :delivered(last) | :dropped(last) =>
+      last == last_stop(self, fault, start) and last < @best.routes.size
+  }
 
   visited = @journey(fault, start)
+  proof journey_ends_at_last_stop(self, fault, visited, @best.routes.size)
   last = visited[visited.size - 1]
   has_arrived = @best.routes[last].hop is :arrived and not fault.blocks(last, :arrived)
   if has_arrived { :delivered(last) } else { :dropped(last) }

@@ -47,6 +47,15 @@ proof fn journey_is_outside(
   }
 }
 
+proof fn journey_ends_at_last_stop(table: Forwarding, fault: Fault, relays: [Site], hops: Int) {
+  require is_journey(table.best.routes, table.backups, fault, relays), hops >= relays.size
+  claim after_hops(table, fault, relays[0], hops) == relays[relays.size - 1]
+
+  if relays.size > 1 {
+    journey_ends_at_last_stop(table, fault, relays[1..], hops - 1)
+  }
+}
+
 proof fn path_has_all_it_visits(routes: [Route], path: [Site], relay: Site) {
   require path.size > 0, every site in path { site < routes.size }
   require every i in 1..path.size { routes[path[i - 1]].hop == :via(path[i]) }
