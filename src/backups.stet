@@ -1,7 +1,7 @@
 // Chooses each relay's backup for one destination.
-import ./forwarding { Forwarding }
+import ./forwarding { Forwarding, gets_through, keeps_the_rules }
 import ./mesh { Mesh, Site }
-import ./paths { BestPaths }
+import ./paths { BestPaths, Route }
 
 // How many things may fail at once without any risk of a loop.
 pub type Caution = one_fault | any_faults
@@ -10,10 +10,33 @@ pub type Caution = one_fault | any_faults
 // through while the preferred neighbor is dark. One that's only `safe` still covers a lost link.
 type Standard = rescues | safe
 
+// Against any number of faults, a backup has to be nearer to the destination than its user.
+spec fn is_allowed(caution: Caution, routes: [Route], relay: Site, backup: Site) -> Bool {
+  caution is :one_fault
+    or (routes.get(relay) is some(from)
+      and routes.get(backup) is some(to)
+      and (to.cost < from.cost or (to.cost == from.cost and backup < relay)))
+}
+
+// The relay may choose this backup in a round of this standard.
+spec fn is_open(
+  table: Forwarding,
+  caution: Caution,
+  relay: Site,
+  backup: Site,
+  standard: Standard,
+) -> Bool {
+  is_allowed(caution, table.best.routes, relay, backup)
+    and keeps_the_rules(table, relay, backup)
+    and if standard is :rescues and table.best.routes[relay].hop is :via(preferred) {
+      gets_through(table, :dark_site(preferred), backup)
+    }
+}
+
 spec fn backups_are_allowed(mesh: Mesh, caution: Caution, table: Forwarding) -> Bool {
   every relay, backup in table.backups {
     if backup is some(next) {
-      mesh.are_linked(relay, next) and caution.allows(table.best, relay, next)
+      mesh.are_linked(relay, next) and is_allowed(caution, table.best.routes, relay, next)
     }
   }
 }
@@ -29,7 +52,7 @@ spec fn overlooks_no_backup(
       and table.backups.size == mesh.neighbors.size
       and table.backups[relay] is none {
     every neighbor in mesh.neighbors[relay] {
-      not meets(table, caution, relay, neighbor.site, standard)
+      not is_open(table, caution, relay, neighbor.site, standard)
     }
   }
 }
@@ -61,7 +84,9 @@ spec fn takes_listed_hops(table: Forwarding, visited: [Site]) -> Bool {
 proof fn keeps_getting_nearer(mesh: Mesh, table: Forwarding, visited: [Site]) {
   require backups_are_allowed(mesh, :any_faults, table), takes_listed_hops(table, visited)
   claim every j in 0..visited.size {
-    every i in 0..j { is_nearer(table.best, visited[j], visited[i]) }
+    every i in 0..j {
+      is_allowed(:any_faults, table.best.routes, visited[i], visited[j])
+    }
   }
 
   if visited.size > 1 {
@@ -75,12 +100,12 @@ pub fn plan(mesh: Mesh, targets: [Site], caution: Caution = :one_fault) -> Forwa
   // A backup is at the other end of one of the relay's own links, and the caution allows it.
   claim backups_are_allowed(mesh, caution, result)
 
-  // A relay goes without a backup only if none of its neighbors is both safe and allowed.
+  // A relay goes without a backup only if each neighbor would break a rule, or isn't allowed.
   claim every relay, backup in result.backups {
     if backup is none {
       every neighbor in mesh.neighbors[relay] {
-        not (caution.allows(result.best, relay, neighbor.site)
-          and result.is_safe_backup(relay, neighbor.site))
+        not (is_allowed(caution, result.best.routes, relay, neighbor.site)
+          and keeps_the_rules(result, relay, neighbor.site))
       }
     }
   }
@@ -137,8 +162,7 @@ fn cheapest_backup(
   claim match result {
     some(backup) => mesh.are_linked(relay, backup)
       and backup < table.backups.size
-      and caution.allows(table.best, relay, backup)
-      and table.is_safe_backup(relay, backup)
+      and is_open(table, caution, relay, backup, standard)
     none => overlooks_no_backup(mesh, caution, table, relay, standard)
   }
 
@@ -165,6 +189,8 @@ fn meets(
   backup: Site,
   standard: Standard,
 ) -> Bool {
+  claim result == is_open(table, caution, relay, backup, standard)
+
   caution.allows(table.best, relay, backup)
     and table.is_safe_backup(relay, backup)
     and (standard is :safe or rescues(table, relay, backup))

@@ -71,6 +71,24 @@ pub spec fn is_journey(routes: [Route], backups: [Site?], fault: Fault, relays: 
     and forwards_to(routes, backups, fault, relays[relays.size - 1]) is none
 }
 
+// With this backup added, some fault would leave relays passing traffic among themselves.
+pub spec fn would_loop(table: Forwarding, relay: Site, backup: Site) -> Bool {
+  relay < table.backups.size and any fault: Fault {
+    any group: List<Site> {
+      is_trap(table.best.routes, table.backups.with_item_at(relay, backup), fault, group)
+    }
+  }
+}
+
+// The rules let the relay use this backup. They say nothing of how `is_safe_backup` finds out.
+pub spec fn keeps_the_rules(table: Forwarding, relay: Site, backup: Site) -> Bool {
+  table.best.routes.get(relay) is some(route)
+    and route.hop is not :unreachable
+    and route.hop != :via(backup)
+    and not is_on_best_path(table.best.routes, backup, relay)
+    and not would_loop(table, relay, backup)
+}
+
 pub fn Fault.blocks(self, relay: Site, hop: Hop) -> Bool {
   match self {
     :nothing => false
@@ -181,21 +199,38 @@ pub fn Forwarding.trace(self, fault: Fault, start: Site) -> Outcome {
 // path, or by other relays' backups while the preferred neighbor is dark.
 pub fn Forwarding.is_safe_backup(self, relay: Site, backup: Site) -> Bool {
   require relay < @best.routes.size, backup < @best.routes.size
+  claim result == keeps_the_rules(self, relay, backup)
 
   hop = @best.routes[relay].hop
   if hop is :unreachable or hop == :via(backup) { return false }
 
   // This is the usual reason, and it saves walking the whole path.
   if @best.routes[backup].hop == :via(relay) { return false }
-  if @best.path_from(backup).has(relay) { return false }
-  not (hop is :via(preferred) and @journey(:dark_site(preferred), backup).has(relay))
+
+  path = @best.path_from(backup)
+  proof path_has_all_it_visits(@best.routes, path, relay)
+  if path.has(relay) { return false }
+
+  // Only a dark neighbor can make other relays use their backups too.
+  :via(preferred) = hop else {
+    proof way_out_adds_no_trap(self, relay, backup, path, path)
+    return true
+  }
+
+  detour = @journey(:dark_site(preferred), backup)
+  proof if detour.has(relay) {
+    coming_back_is_a_loop(self, relay, preferred, detour)
+  } else {
+    way_out_adds_no_trap(self, relay, backup, path, detour)
+  }
+
+  not detour.has(relay)
 }
 
 pub fn Forwarding.add_backup(edit self, relay: Site, backup: Site) {
   require relay < @best.routes.size, backup < @best.routes.size
-  proved require @is_safe_backup(relay, backup)
+  proved require keeps_the_rules(self, relay, backup)
   claim @best == old @best and @backups == (old @backups).with_item_at(relay, backup)
 
-  proof safe_backup_adds_no_trap(self, relay, backup)
   @backups[relay] = backup
 }

@@ -56,39 +56,70 @@ proof fn journey_ends_at_last_stop(table: Forwarding, fault: Fault, relays: [Sit
   }
 }
 
+// The preferred hops visit these relays in order, and go no further.
+spec fn is_whole_path(routes: [Route], path: [Site]) -> Bool {
+  path.size > 0
+    and every site in path { site < routes.size }
+    and every i in 1..path.size { routes[path[i - 1]].hop == :via(path[i]) }
+    and routes[path[path.size - 1]].hop is not :via(_)
+}
+
 proof fn path_has_all_it_visits(routes: [Route], path: [Site], relay: Site) {
-  require path.size > 0, every site in path { site < routes.size }
-  require every i in 1..path.size { routes[path[i - 1]].hop == :via(path[i]) }
-  require routes[path[path.size - 1]].hop is not :via(_)
-  claim if is_on_best_path(routes, path[0], relay) { path.has(relay) }
+  require leads_downhill(routes), is_whole_path(routes, path)
+  claim is_on_best_path(routes, path[0], relay) == path.has(relay)
 
   if path.size > 1 { path_has_all_it_visits(routes, path[1..], relay) }
 }
 
 // A new trap would hold the relay and its backup. But the backup's traffic comes to an end without
 // visiting the relay, so the new entry doesn't change that journey.
-proof fn safe_backup_adds_no_trap(before: Forwarding, relay: Site, backup: Site) {
+proof fn way_out_adds_no_trap(
+  before: Forwarding,
+  relay: Site,
+  backup: Site,
+  path: [Site],
+  detour: [Site],
+) {
   require relay < before.best.routes.size, backup < before.best.routes.size
-  require before.is_safe_backup(relay, backup)
-  claim not is_on_best_path(before.best.routes, backup, relay)
-  claim every fault: Fault {
-    every group: List<Site> {
-      not is_trap(before.best.routes, before.backups.with_item_at(relay, backup), fault, group)
-    }
+  require is_whole_path(before.best.routes, path), path[0] == backup, not path.has(relay)
+  require if before.best.routes[relay].hop is :via(preferred) {
+    is_journey(before.best.routes, before.backups, :dark_site(preferred), detour)
+      and detour[0] == backup
+      and not detour.has(relay)
+      and preferred != backup
   }
+
+  claim not would_loop(before, relay, backup)
 
   routes = before.best.routes
   backups = before.backups.with_item_at(relay, backup)
-  path = before.best.path_from(backup)
-  path_has_all_it_visits(routes, path, relay)
   prove every fault: Fault {
     every group: List<Site> { not is_trap(routes, backups, fault, group) }
   } by {
     if is_trap(routes, backups, fault, group) {
       // Nothing else has changed, so a new trap has to use the new entry.
+      prove not is_trap(routes, before.backups, fault, group)
       prove group.has(relay) and group.has(backup) and fault.blocks(relay, routes[relay].hop)
-      way_out = if fault is :dark_site(_) { before.journey(fault, backup) } else { path }
+      way_out = if fault is :dark_site(_) { detour } else { path }
       journey_is_outside(routes, backups, fault, way_out, group)
     }
+  }
+}
+
+// If the backup's traffic comes back to the relay, the relays on its way would be a trap.
+proof fn coming_back_is_a_loop(
+  before: Forwarding,
+  relay: Site,
+  preferred: Site,
+  detour: List<Site>,
+) {
+  require relay < before.best.routes.size, before.best.routes[relay].hop == :via(preferred)
+  require is_journey(before.best.routes, before.backups, :dark_site(preferred), detour)
+  require detour.has(relay)
+  claim would_loop(before, relay, detour[0])
+
+  if detour.find(relay) is some(back) {
+    backups = before.backups.with_item_at(relay, detour[0])
+    prove is_trap(before.best.routes, backups, :dark_site(preferred), detour[..back + 1])
   }
 }
