@@ -1,6 +1,6 @@
 // Chooses each relay's backup for one destination.
-import ./forwarding { Forwarding, gets_through, keeps_the_rules }
-import ./mesh { Mesh, Site }
+import ./forwarding { Forwarding, bypass_rescues, gets_through, is_bypass, keeps_the_rules }
+import ./mesh { Mesh, Neighbor, Site }
 import ./paths { BestPaths, Route }
 
 // How many things may fail at once without any risk of a loop.
@@ -53,6 +53,40 @@ spec fn overlooks_no_backup(
       and table.backups[relay] is none {
     every neighbor in mesh.neighbors[relay] {
       not is_open(table, caution, relay, neighbor.site, standard)
+    }
+  }
+}
+
+// What it costs to cross one of a relay's links, and then follow the best path from its far end.
+spec fn cost_by(routes: [Route], link: Neighbor) -> Int {
+  link.cost() + (routes.get(link.site)?.cost else 0)
+}
+
+// The way by the backup costs no more than the way by `other`.
+spec fn is_no_dearer(links: [Neighbor], routes: [Route], backup: Site, other: Neighbor) -> Bool {
+  any link in links {
+    link.site == backup and cost_by(routes, link) <= cost_by(routes, other)
+  }
+}
+
+spec fn beats_every_bypass(
+  links: [Neighbor],
+  caution: Caution,
+  routes: [Route],
+  relay: Site,
+  backup: Site,
+) -> Bool {
+  every other in links {
+    if is_bypass(routes, relay, other.site) and is_allowed(caution, routes, relay, other.site) {
+      is_no_dearer(links, routes, backup, other)
+    }
+  }
+}
+
+spec fn backups_are_cheap(mesh: Mesh, caution: Caution, table: Forwarding) -> Bool {
+  every relay, backup in table.backups {
+    if backup is some(next) and mesh.neighbors.get(relay) is some(links) {
+      beats_every_bypass(links, caution, table.best.routes, relay, next)
     }
   }
 }
@@ -110,6 +144,10 @@ pub fn plan(mesh: Mesh, targets: [Site], caution: Caution = :one_fault) -> Forwa
     }
   }
 
+  // Whatever the other relays chose, no backup is dearer than an allowed neighbor whose best path
+  // avoids both the relay and its preferred neighbor.
+  claim backups_are_cheap(mesh, caution, result)
+
   var table = Forwarding.without_backups(BestPaths.to(mesh, targets))
 
   // One relay's backup can rule out another's, so the most useful ones are chosen first.
@@ -122,6 +160,8 @@ pub fn plan(mesh: Mesh, targets: [Site], caution: Caution = :one_fault) -> Forwa
 fn fill_gaps(edit table: Forwarding, mesh: Mesh, caution: Caution, standard: Standard) {
   require table.backups.size == mesh.neighbors.size
   proved require backups_are_allowed(mesh, caution, table)
+  proved require backups_are_cheap(mesh, caution, table)
+  claim backups_are_cheap(mesh, caution, table)
   claim table.best == old table.best and backups_are_allowed(mesh, caution, table)
   claim every relay in 0..table.backups.size {
     overlooks_no_backup(mesh, caution, table, relay, standard)
@@ -164,6 +204,28 @@ fn cheapest_backup(
       and backup < table.backups.size
       and is_open(table, caution, relay, backup, standard)
     none => overlooks_no_backup(mesh, caution, table, relay, standard)
+  }
+
+  // No neighbor that's open to the relay is cheaper.
+  claim if result is some(backup) {
+    every other in mesh.neighbors[relay] {
+      if is_open(table, caution, relay, other.site, standard) {
+        is_no_dearer(mesh.neighbors[relay], table.best.routes, backup, other)
+      }
+    }
+  }
+
+  claim if result is some(backup) {
+    beats_every_bypass(mesh.neighbors[relay], caution, table.best.routes, relay, backup)
+  }
+
+  prove every other in mesh.neighbors[relay] {
+    if is_bypass(table.best.routes, relay, other.site)
+        and is_allowed(caution, table.best.routes, relay, other.site) {
+      is_open(table, caution, relay, other.site, standard)
+    }
+  } by {
+    bypass_rescues(table, relay, other.site)
   }
 
   candidates =

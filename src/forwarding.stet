@@ -89,6 +89,17 @@ pub spec fn keeps_the_rules(table: Forwarding, relay: Site, backup: Site) -> Boo
     and not would_loop(table, relay, backup)
 }
 
+// The backup's best path reaches the destination, and avoids both the relay and its preferred
+// neighbor. So it works whatever backups the other relays have.
+pub spec fn is_bypass(routes: [Route], relay: Site, backup: Site) -> Bool {
+  relay < routes.size
+    and backup < routes.size
+    and routes[relay].hop is not :unreachable
+    and routes[backup].hop is not :unreachable
+    and not is_on_best_path(routes, backup, relay)
+    and not (routes[relay].hop is :via(preferred) and is_on_best_path(routes, backup, preferred))
+}
+
 pub fn Fault.blocks(self, relay: Site, hop: Hop) -> Bool {
   match self {
     :nothing => false

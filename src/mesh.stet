@@ -11,7 +11,12 @@ pub type Cost = Int where 1000 <= it <= 100_000
 
 pub data Neighbor { site: Site, quality: Quality }
 
-pub fn Neighbor.cost(self) -> Cost { (100_000 + @quality / 2) / @quality }
+pub fn Neighbor.cost(self) -> Cost {
+  // It's the whole number that's nearest to 100,000 divided by the quality.
+  claim -@quality < 2 * (result * @quality - 100_000) <= @quality
+
+  (100_000 + @quality / 2) / @quality
+}
 
 pub type Mesh { pub readonly neighbors: List<List<Neighbor>> }
   // Every link joins two sites that exist, and has the same quality from both ends.

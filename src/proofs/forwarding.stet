@@ -123,3 +123,40 @@ proof fn coming_back_is_a_loop(
     prove is_trap(before.best.routes, backups, :dark_site(preferred), detour[..back + 1])
   }
 }
+
+spec fn whole_path(best: BestPaths, start: Site) -> [Site] {
+  require start < best.routes.size
+  claim is_whole_path(best.routes, result) and result[0] == start
+  claim every site in result { best.routes[site].cost <= best.routes[start].cost }
+  claim every j in 0..result.size {
+    every i in 0..j { result[i] != result[j] }
+  }
+
+  claim best.routes[start].hop is :unreachable
+    or best.routes[result[result.size - 1]].hop is :arrived
+  decreases best.routes[start].cost
+
+  :via(next) = best.routes[start].hop else return [start]
+  [start] + whole_path(best, next)
+}
+
+// No other relay's backup comes into it, since the traffic never meets the dark site.
+pub proof fn bypass_rescues(table: Forwarding, relay: Site, backup: Site) {
+  require is_bypass(table.best.routes, relay, backup)
+  claim keeps_the_rules(table, relay, backup)
+  claim if table.best.routes[relay].hop is :via(preferred) {
+    gets_through(table, :dark_site(preferred), backup)
+  }
+
+  routes = table.best.routes
+  path = whole_path(table.best, backup)
+  path_has_all_it_visits(routes, path, relay)
+  if routes[relay].hop is :via(preferred) {
+    path_has_all_it_visits(routes, path, preferred)
+    prove is_journey(routes, table.backups, :dark_site(preferred), path)
+    pigeonhole_in_range(path, site => site, 0, routes.size)
+    journey_ends_at_last_stop(table, :dark_site(preferred), path, routes.size)
+  }
+
+  way_out_adds_no_trap(table, relay, backup, path, path)
+}
