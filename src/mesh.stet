@@ -40,6 +40,12 @@ pub fn Mesh.are_linked(self, a: Site, b: Site) -> Bool {
 pub fn Mesh.link(edit self, a: Site, b: Site, quality: Quality) {
   require a < @neighbors.size, b < @neighbors.size, a != b
 
+  // Both ends get the new link, and nothing else changes.
+  claim @neighbors
+    == (old @neighbors)
+      .with_item_at(a, (old @neighbors)[a] + [Neighbor { site: b, quality }])
+      .with_item_at(b, (old @neighbors)[b] + [Neighbor { site: a, quality }])
+
   @neighbors[a].push(Neighbor { site: b, quality })
   @neighbors[b].push(Neighbor { site: a, quality })
 }

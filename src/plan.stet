@@ -10,17 +10,34 @@ pub type Destination = internet | site(Site)
 
 pub type Plan {
   pub readonly valley: Valley,
+  pub readonly caution: Caution,
   pub readonly to_internet: Forwarding,
   pub readonly to_site: List<Forwarding>,
 }
+  // Each table is the one for its own destination, and for the plan's caution.
+  claim @to_internet == backups.plan(@valley.mesh, @valley.gateways, @caution)
+  claim @to_site.size == @valley.sites.size
+  claim every site, table in @to_site { table == backups.plan(@valley.mesh, [site], @caution) }
+
+// The sites at which traffic for the destination has arrived.
+spec fn targets(valley: Valley, destination: Destination) -> [Site] {
+  match destination {
+    :internet => valley.gateways
+    :site(site) => [site]
+  }
+}
 
 pub fn Plan.new(take valley: Valley, caution: Caution = :one_fault) -> Plan {
+  claim result.valley == old valley and result.caution == caution
+
   to_internet = backups.plan(valley.mesh, valley.gateways, caution)
   to_site = List.filled_by(valley.sites.size, site => backups.plan(valley.mesh, [site], caution))
-  Plan { valley, to_internet, to_site }
+  Plan { valley, caution, to_internet, to_site }
 }
 
 pub fn Plan.to(self, destination: Destination) -> read Forwarding {
+  claim result == backups.plan(@valley.mesh, targets(@valley, destination), @caution)
+
   match destination {
     :internet => @to_internet
     :site(site) => @to_site[site]

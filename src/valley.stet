@@ -16,6 +16,12 @@ pub type Valley {
   pub readonly gateways: List<Site> = [],
   pub readonly villages: List<Village> = [],
 }
+  // Every site that's mentioned exists.
+  claim @mesh.neighbors.size == @sites.size
+  claim every gateway in @gateways { gateway < @sites.size }
+  claim every village in @villages {
+    every site in village.sites { site < @sites.size }
+  }
 
 // `line` is none if the mistake is in the file as a whole.
 pub data Mistake { line: Int?, message: Text }
@@ -25,6 +31,10 @@ type Line { number: Int, statement: Statement }
 
 // The valley so far. The maps' keys are from `unicode.name_key`.
 type Draft { valley: Valley, sites: Map<Text, Site>, villages: Map<Text, Village> = Map() }
+  claim every _, site in @sites { site < @valley.sites.size }
+  claim every _, village in @villages {
+    every site in village.sites { site < @valley.sites.size }
+  }
 
 pub fn Valley.name(self, site: Site) -> Str { @sites[site].name }
 
