@@ -46,6 +46,16 @@ pub fn Plan.to(self, destination: Destination) -> read Forwarding {
 
 // Lists the destinations in a relay's table: the internet, and then every other site.
 pub fn Plan.destinations_from(self, relay: Site) -> List<Destination> {
+  claim result.first() == :internet
+  claim every site: Site {
+    result.has(:site(site)) == (site < @valley.sites.size and site != relay)
+  }
+
+  // None is listed twice.
+  claim every j in 0..result.size {
+    every i in 0..j { result[i] != result[j] }
+  }
+
   var destinations: List<Destination> = [:internet]
   for site in 0..@valley.sites.size {
     if site != relay { destinations.push(:site(site)) }
@@ -55,6 +65,8 @@ pub fn Plan.destinations_from(self, relay: Site) -> List<Destination> {
 }
 
 pub fn Plan.name(self, destination: Destination) -> Str {
+  claim result == if destination is :site(site) { @valley.sites[site].name } else { "internet" }
+
   match destination {
     :internet => statements.internet
     :site(site) => @valley.name(site)

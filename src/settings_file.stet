@@ -2,21 +2,53 @@
 import unicode
 import ./mesh { Site }
 import ./plan { Destination, Plan }
+import ./valley { Valley }
 
 pub fn text(plan: Plan, edition: Str, relay: Site) -> Text {
-  rows = plan.destinations_from(relay).map(destination => row(plan, relay, destination))
+  // The file ends with its relay, its edition and its rows.
+  claim result.ends_with(
+    "\nrelay {plan.valley.sites[relay].name}\nedition {edition}\n\n{unicode.format_table(rows(plan, relay), [])}"
+  )
+
   """
     # Use a backup only while the preferred way is down. With no safe backup, drop the traffic.
     # Every relay needs the same edition, or traffic may loop.
     relay {plan.valley.name(relay)}
     edition {edition}
 
-    {unicode.format_table(rows, [])}
+    {unicode.format_table(rows(plan, relay), [])}
     """
+}
+
+fn rows(plan: Plan, relay: Site) -> List<List<Text>> {
+  claim result.size == plan.destinations_from(relay).size
+  claim every at, destination in plan.destinations_from(relay) {
+    result[at] == row(plan, relay, destination)
+  }
+
+  plan.destinations_from(relay).map(destination => row(plan, relay, destination))
+}
+
+// The cell is the keyword, and then this site's name.
+spec fn names_site(cell: Str, keyword: Str, valley: Valley, site: Site) -> Bool {
+  valley.sites.get(site) is some(details) and cell.strip_prefix(keyword) == details.name
 }
 
 // The marks are in capitals and begin with no keyword, so a site's name can't be taken for one.
 fn row(plan: Plan, relay: Site, destination: Destination) -> List<Text> {
+  claim result.size == 3 and result[0].strip_prefix("to ") == plan.name(destination)
+  claim match plan.to(destination).best.routes[relay].hop {
+    :arrived => result[1] == "by uplink"
+    :via(next) => names_site(result[1], "via ", plan.valley, next)
+    :unreachable => result[1] == "UNREACHABLE"
+  }
+
+  // The mark appears exactly where the table has no backup.
+  claim (result[2] == "NO SAFE BACKUP") == (plan.to(destination).backups[relay] is none)
+  claim if plan.to(destination).backups[relay] is some(next) {
+    names_site(result[2], "backup ", plan.valley, next)
+  }
+
   table = plan.to(destination)
   preferred = match table.best.routes[relay].hop {
     :arrived => "by uplink"
