@@ -2,13 +2,17 @@
 import unicode
 import unicode/wrapping
 import ./mesh { Site }
-import ./outage { Cause }
+import ./outage { Cause, loses_service }
 import ./plan { Plan }
 
 const width = 72
 const indent = "  "
 
 pub fn text(plan: Plan, edition: Str, site: Site) -> Text {
+  claim result.contains(
+    section("IF THIS SITE GOES DARK, THESE VILLAGES LOSE SERVICE", losses(plan, site))
+  )
+
   details = plan.valley.sites[site]
   rule = "=".repeat(width)
   role = if plan.valley.gateways.has(site) { " (internet gateway)" } else { "" }
@@ -40,6 +44,11 @@ fn section(title: Str, items: [Text]) -> Text {
 }
 
 fn losses(plan: Plan, site: Site) -> List<Text> {
+  // There's one item for each village that loses service, and it begins with that village's name.
+  spec cut_off = plan.valley.villages.filter(village => loses_service(plan, site, village))
+  claim result.size == cut_off.size
+  claim every at, item in result { item.starts_with(cut_off[at].name + " (") }
+
   outage.losses(plan, site).map(loss => {
     var causes = List<Text>()
     for cause in loss.causes { _ = causes.push_unique(describe(plan, cause)) }
