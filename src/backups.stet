@@ -1,7 +1,7 @@
 // Chooses each relay's backup for one destination.
 import ./forwarding { Forwarding, bypass_rescues, gets_through, is_bypass, keeps_the_rules }
 import ./mesh { Mesh, Neighbor, Site }
-import ./paths { BestPaths, Route }
+import ./paths { BestPaths, Route, spreads_along_links }
 
 // How many things may fail at once without any risk of a loop.
 pub type Caution = one_fault | any_faults
@@ -9,6 +9,16 @@ pub type Caution = one_fault | any_faults
 // What a round of choosing asks of a backup. One that `rescues` is safe, and also gets traffic
 // through while the preferred neighbor is dark. One that's only `safe` still covers a lost link.
 type Standard = rescues | safe
+
+// Traffic only crosses the mesh's links and only arrives at the targets, and a relay that's linked
+// to one with a route has a route too.
+pub spec fn leads_to(mesh: Mesh, targets: [Site], table: Forwarding) -> Bool {
+  spreads_along_links(mesh, table.best.routes) and every relay, route in table.best.routes {
+    (route.hop is :arrived) == targets.has(relay)
+      and (if route.hop is :via(next) { mesh.are_linked(relay, next) })
+      and if table.backups[relay] is some(next) { mesh.are_linked(relay, next) }
+  }
+}
 
 // Against any number of faults, a backup has to be nearer to the destination than its user.
 spec fn is_allowed(caution: Caution, routes: [Route], relay: Site, backup: Site) -> Bool {
@@ -130,6 +140,7 @@ proof fn keeps_getting_nearer(mesh: Mesh, table: Forwarding, visited: [Site]) {
 
 pub fn plan(mesh: Mesh, targets: [Site], caution: Caution = :one_fault) -> Forwarding {
   claim result.best == BestPaths.to(mesh, targets)
+  claim leads_to(mesh, targets, result)
 
   // A backup is at the other end of one of the relay's own links, and the caution allows it.
   claim backups_are_allowed(mesh, caution, result)

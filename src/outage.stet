@@ -1,9 +1,14 @@
 // Which villages lose the internet when a site goes dark. This follows the relays' own tables,
 // since a radio path is no use if no table sends traffic along it.
-import ./forwarding { Fault, gets_through, last_stop }
-import ./mesh { Site }
+import ./forwarding {
+  Fault, after_hops, gets_through, is_cut, forwards_to, last_stop, preferred_hops_get_through,
+}
+import ./mesh { Mesh, Site }
+import ./paths { Route, spreads_along_links }
 import ./plan { Plan }
 import ./valley { Village }
+
+part proofs/outage
 
 // Why people who connect to a site can't use the internet.
 pub type Cause = site_is_dark | traffic_stops_at(Site) | replies_stop_at(Site)
@@ -22,6 +27,44 @@ pub spec fn is_online(plan: Plan, fault: Fault, site: Site) -> Bool {
 pub spec fn loses_service(plan: Plan, dark: Site, village: Village) -> Bool {
   village.sites.any(site => is_online(plan, :nothing, site))
     and not village.sites.any(site => is_online(plan, :dark_site(dark), site))
+}
+
+// Radio links lead from the first of these sites to the last, and the fault cuts none of them.
+spec fn is_working_chain(mesh: Mesh, fault: Fault, chain: [Site]) -> Bool {
+  chain.size > 0 and fault != :dark_site(chain[0]) and every i in 1..chain.size {
+    mesh.are_linked(chain[i - 1], chain[i]) and not is_cut(fault, chain[i - 1], chain[i])
+  }
+}
+
+spec fn is_way_out(plan: Plan, fault: Fault, chain: [Site]) -> Bool {
+  is_working_chain(plan.valley.mesh, fault, chain)
+    and plan.valley.gateways.has(chain[chain.size - 1])
+}
+
+spec data Chain { sites: List<Site> }
+
+// No card promises service where the fault has cut every chain of radio links to a gateway.
+pub proof fn service_needs_a_way_out(plan: Plan, fault: Fault, site: Site) {
+  require is_online(plan, fault, site)
+  claim any chain: Chain {
+    is_way_out(plan, fault, chain.sites) and chain.sites[0] == site
+  }
+
+  chain = Chain { sites: chain_taken(plan, fault, site, plan.to_site.size) }
+  prove is_way_out(plan, fault, chain.sites)
+}
+
+// No village is left off the cards as never having service, if radio links join it to a gateway.
+pub proof fn a_way_out_gives_service(plan: Plan, chain: [Site]) {
+  require is_way_out(plan, :nothing, chain)
+  claim is_online(plan, :nothing, chain[0])
+
+  site = chain[0]
+  prove site < plan.to_site.size
+  chain_is_reachable_together(plan.valley.mesh, plan.to_internet.best.routes, chain)
+  preferred_hops_get_through(plan.to_internet, site)
+  replies_have_a_route(plan, plan.to_site[site].best.routes, site, plan.to_site.size)
+  preferred_hops_get_through(plan.to_site[site], last_stop(plan.to_internet, :nothing, site))
 }
 
 // Returns none if traffic from the site reaches a gateway, and that gateway's replies get back.

@@ -32,6 +32,15 @@ spec fn is_settled(mesh: Mesh, routes: [Route], site: Int) -> Bool {
   }
 }
 
+// Of two linked sites, either both have a route or neither does.
+pub spec fn spreads_along_links(mesh: Mesh, routes: [Route]) -> Bool {
+  routes.size == mesh.neighbors.size and every site, links in mesh.neighbors {
+    every link in links {
+      (routes[site].hop is :unreachable) == (routes[link.site].hop is :unreachable)
+    }
+  }
+}
+
 // The site's hop crosses a real link, and its cost covers that link and the rest of the path.
 spec fn uses_a_link(mesh: Mesh, routes: [Route], site: Int) -> Bool {
   if routes.get(site) is some(route) and route.hop is :via(next) {
@@ -76,6 +85,7 @@ pub fn BestPaths.to(mesh: Mesh, targets: [Site]) -> BestPaths {
 
   claim every site in 0..result.routes.size { uses_a_link(mesh, result.routes, site) }
   claim every site in 0..result.routes.size { is_settled(mesh, result.routes, site) }
+  claim spreads_along_links(mesh, result.routes)
 
   var routes = List<Route>(), waiting = Heap<(Size, Site)>()
   for site in 0..mesh.site_count() {

@@ -1,6 +1,6 @@
 // A valley with the forwarding for each of its destinations.
 import xxh
-import ./backups { Caution }
+import ./backups { Caution, leads_to }
 import ./forwarding { Forwarding }
 import ./mesh { Site }
 import ./statements
@@ -18,6 +18,9 @@ pub type Plan {
   claim @to_internet == backups.plan(@valley.mesh, @valley.gateways, @caution)
   claim @to_site.size == @valley.sites.size
   claim every site, table in @to_site { table == backups.plan(@valley.mesh, [site], @caution) }
+  // These follow, but a proof can use them without knowing that `backups.plan` returns.
+  claim leads_to(@valley.mesh, @valley.gateways, @to_internet)
+  claim every site, table in @to_site { leads_to(@valley.mesh, [site], table) }
 
 // The sites at which traffic for the destination has arrived.
 spec fn targets(valley: Valley, destination: Destination) -> [Site] {

@@ -160,3 +160,13 @@ pub proof fn bypass_rescues(table: Forwarding, relay: Site, backup: Site) {
 
   way_out_adds_no_trap(table, relay, backup, path, path)
 }
+
+pub proof fn preferred_hops_get_through(table: Forwarding, start: Site) {
+  require start < table.best.routes.size, table.best.routes[start].hop is not :unreachable
+  claim gets_through(table, :nothing, start)
+
+  path = whole_path(table.best, start)
+  prove is_journey(table.best.routes, table.backups, :nothing, path)
+  pigeonhole_in_range(path, site => site, 0, table.best.routes.size)
+  journey_ends_at_last_stop(table, :nothing, path, table.best.routes.size)
+}
