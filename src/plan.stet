@@ -3,8 +3,9 @@ import xxh
 import ./backups { Caution, leads_to }
 import ./forwarding { Forwarding }
 import ./mesh { Site }
+import ./paths { Hop }
 import ./statements
-import ./valley { Valley }
+import ./valley { SiteDetails, Valley }
 
 pub type Destination = internet | site(Site)
 
@@ -76,21 +77,38 @@ pub fn Plan.name(self, destination: Destination) -> Str {
   }
 }
 
+// One line of a relay's table, without its destination.
+data Entry { hop: Hop, backup: Site? }
+
+fn Plan.entries(self, relay: Site) -> List<Entry> {
+  claim result.size == @destinations_from(relay).size
+  claim every at, destination in @destinations_from(relay) {
+    result[at].hop == @to(destination).best.routes[relay].hop
+      and result[at].backup == @to(destination).backups[relay]
+  }
+
+  @destinations_from(relay).map(destination => {
+    table = @to(destination)
+    Entry { hop: table.best.routes[relay].hop, backup: table.backups[relay] }
+  })
+}
+
 // Returns a short code for the whole set of tables. Tables from different sets can loop together,
 // so every file carries this code for volunteers to compare.
-pub fn Plan.edition(self) -> Text {
+pub fn Plan.edition(self) -> Text { hash_tables(@valley.sites, relay => @entries(relay)) }
+
+fn hash_tables(sites: [SiteDetails], entries_of: fn(Site) -> List<Entry>) -> Text {
   var hash = xxh.Xxh32()
-  for relay, site in @valley.sites {
+  for relay, site in sites {
     hash.add("{site.name}\n")
-    for destination in @destinations_from(relay) {
-      table = @to(destination)
-      hash.add(match table.best.routes[relay].hop {
+    for entry in entries_of(relay) {
+      hash.add(match entry.hop {
         :arrived => "arrived"
         :via(next) => "via {next}"
         :unreachable => "unreachable"
       })
 
-      hash.add(if table.backups[relay] is some(backup) { " backup {backup}\n" } else { "\n" })
+      hash.add(if entry.backup is some(backup) { " backup {backup}\n" } else { "\n" })
     }
   }
 
