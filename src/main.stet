@@ -24,8 +24,32 @@ table Exit       | code: u8 {
   cannot_write   | 3
 }
 
+// Files are only written as one whole folder, which is synced and never replaces another's files.
+claim never uses files except [
+  io.read_text,
+  file_trees.save_tree_with,
+  file_trees.TreeWriter.add_file,
+]
+
+claim before file_trees.save_tree_with(_, options, _) {
+  options.durable and not options.replace_target and not file_trees.save_tree_with called
+}
+
+// The tables are strict exactly when the command line asks for that.
+claim before Plan.new(_, caution) {
+  any cli.read<Options>(_, _, _, _, _) returned options {
+    (caution is :any_faults) == options.strict
+  }
+}
+
 // The folder appears whole or not at all, and never replaces one that has files in it.
 fn save(plan: Plan, edition: Str, folder: Path) {
+  proved require edition == plan.edition()
+
+  // Every file comes from this one plan, and carries its edition.
+  claim before settings_file.text(source, label, _) { source == plan and label == edition }
+  claim before card.text(source, label, _) { source == plan and label == edition }
+
   options = system.TreeOptions {
     max_total_bytes: Size.largest(),
     mode: 0o666,
