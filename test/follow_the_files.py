@@ -3,6 +3,7 @@
 writes. This shares no code with the program, and forwards packets as a relay would."""
 import os
 import random
+import re
 import subprocess
 from dataclasses import dataclass
 from pathlib import Path
@@ -32,11 +33,13 @@ def generate(rng, size, extra_links, may_split):
     def some_sites():
         return rng.sample(sites, rng.randint(1, min(size, 3)))
 
-    return Valley(links, some_sites(), {f"V{n}": some_sites() for n in range(size)})
+    # Some of the names are too long for one line of a card.
+    villages = {f"V{n}" + " - Upper Tal" * rng.choice([0, 0, 1, 7]): some_sites() for n in range(size)}
+    return Valley(links, some_sites(), villages)
 
 
 def run(rng, valley, folder, options):
-    """Returns tables[destination][relay] = (preferred, backup)."""
+    """Runs the program on the valley's lines in a random order, and returns what it prints."""
     lines = [f"site {site}" for site in valley.links]
     lines += [f"gateway {site}" for site in valley.gateways]
     lines += [f"link {a} {b} {q}%" for a in valley.links for b, q in valley.links[a].items() if a < b]
@@ -44,8 +47,11 @@ def run(rng, valley, folder, options):
     rng.shuffle(lines)
     Path(f"{folder}.txt").write_text("\n".join(lines))
     command = [os.environ["PROGRAM"], *options, f"{folder}.txt", folder]
-    subprocess.run(command, check=True, capture_output=True)
+    return subprocess.run(command, check=True, capture_output=True, text=True).stdout
 
+
+def read_tables(valley, folder):
+    """Returns tables[destination][relay] = (preferred, backup)."""
     tables = {site: {site: ("here", None)} for site in valley.links} | {"internet": {}}
     for relay in valley.links:
         for line in Path(f"{folder}/settings/{relay}.conf").read_text().splitlines():
@@ -109,6 +115,15 @@ def cost(valley, a, b):
     return int(100_000 / valley.links[a][b] + 0.5)
 
 
+def card_items(folder, site, title):
+    """Returns the bullets under a title, each on one line."""
+    sections = Path(f"{folder}/cards/{site}.txt").read_text().split("\n\n")
+    [section] = [section for section in sections if section.startswith(title + "\n")]
+    lines = section.replace("\n  ", " ").splitlines()
+    assert (lines == [title + " None."]) != (lines[0] == title and len(lines) > 1), section
+    return [line.removeprefix("- ") for line in lines[1:]]
+
+
 def check_cards(valley, tables, folder):
     def served(down):
         def is_online(site):
@@ -119,9 +134,53 @@ def check_cards(valley, tables, folder):
 
     usual = served("no site")
     for site in valley.links:
-        losses = Path(f"{folder}/cards/{site}.txt").read_text().split("\n\n")[1].splitlines()
-        named = [line.split()[1] for line in losses if line.startswith("- ")]
+        losses = card_items(folder, site, "IF THIS SITE GOES DARK, THESE VILLAGES LOSE SERVICE")
+        named = [loss.split(" (")[0] for loss in losses]
         assert sorted(named) == sorted(usual - served(site)), site
+
+        preferred, backup = tables["internet"][site]
+        roles = {
+            preferred: ", the preferred way to the internet",
+            backup: ", the backup way to the internet",
+        }
+        assert card_items(folder, site, "RADIO LINKS TO CHECK") == [
+            f"{other}: {quality}% expected{roles.get(other, '')}"
+            for other, quality in sorted(valley.links[site].items())
+        ], site
+
+        entries = {name: tables[name][site] for name in sorted(tables) if name != site}
+        exposed = ", ".join(name for name, (hop, backup) in entries.items() if hop and not backup)
+        unreachable = ", ".join(name for name, (hop, _) in entries.items() if not hop)
+        gaps = [exposed, unreachable and f"Can't be reached at all: {unreachable}"]
+        listed = card_items(folder, site, "DESTINATIONS WITH NO SAFE BACKUP FROM HERE")
+        assert listed == [gap for gap in gaps if gap], site
+
+
+def check_summary(tables, printed):
+    entries = [entry for table in tables.values() for entry in table.values() if entry[0] != "here"]
+    protected = sum(1 for _, backup in entries if backup)
+    unreachable = sum(1 for hop, _ in entries if not hop)
+    exposed = len(entries) - protected - unreachable
+    assert printed.splitlines()[1] == (
+        f"Routes: {protected} with a backup, {exposed} with no safe backup, {unreachable} unreachable."
+    )
+
+
+def check_set(valley, folder, printed):
+    """Each site has its own two files, and they all carry the edition that was printed."""
+    edition = re.search(r"edition ([0-9a-f]{8})\.", printed)[1]
+    files = read_files(folder)
+    assert len(files) == 2 * len(valley.links)
+    for site in valley.links:
+        assert f"\nrelay {site}\nedition {edition}\n" in files[f"settings/{site}.conf"], site
+        role = " (internet gateway)" if site in valley.gateways else ""
+        heading = f"\nREPAIR CARD: {site}{role}\nSettings: {site}.conf, edition {edition}\n"
+        assert heading in files[f"cards/{site}.txt"], site
+
+
+def read_files(folder, pattern="**/*"):
+    paths = [path for path in Path(folder).glob(pattern) if path.is_file()]
+    return {str(path.relative_to(folder)): path.read_text() for path in paths}
 
 
 def check(seed, size, extra_links, may_split, is_strict):
@@ -129,11 +188,19 @@ def check(seed, size, extra_links, may_split, is_strict):
     rng = random.Random(seed)
     valley = generate(rng, size, extra_links, may_split)
     folder = f"valley-{seed}"
-    tables = run(rng, valley, folder, ["--strict"] if is_strict else [])
+    options = ["--strict"] if is_strict else []
+    printed = run(rng, valley, folder, options)
+    tables = read_tables(valley, folder)
     for destination, table in tables.items():
         targets = valley.gateways if destination == "internet" else [destination]
         check_table(valley, table, targets, is_strict)
     check_cards(valley, tables, folder)
+    check_summary(tables, printed)
+    check_set(valley, folder, printed)
+
+    # The order of the file's lines never changes a table.
+    run(rng, valley, f"{folder}-again", options)
+    assert read_files(f"{folder}-again", "settings/*") == read_files(folder, "settings/*")
 
 
 for seed in range(120):
