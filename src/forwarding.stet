@@ -176,10 +176,6 @@ pub fn Forwarding.journey(self, fault: Fault, start: Site) -> List<Site> {
       forwards_to(@best.routes, @backups, fault, visited[i - 1]) == visited[i]
     }
 
-    invariant every j in 0..visited.size {
-      every i in 0..j { visited[i] != visited[j] }
-    }
-
     // If `next` had been visited, the relays so far would be a trap.
     prove not visited.has(next)
     visited.push(next)

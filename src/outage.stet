@@ -60,10 +60,11 @@ pub proof fn a_way_out_gives_service(plan: Plan, chain: [Site]) {
   claim is_online(plan, :nothing, chain[0])
 
   site = chain[0]
-  prove site < plan.to_site.size
   chain_is_reachable_together(plan.valley.mesh, plan.to_internet.best.routes, chain)
   preferred_hops_get_through(plan.to_internet, site)
   replies_have_a_route(plan, plan.to_site[site].best.routes, site, plan.to_site.size)
+
+  // So the gateway that the traffic reached has a route back, and the replies follow it.
   preferred_hops_get_through(plan.to_site[site], last_stop(plan.to_internet, :nothing, site))
 }
 

@@ -97,8 +97,9 @@ proof fn way_out_adds_no_trap(
     every group: List<Site> { not is_trap(routes, backups, fault, group) }
   } by {
     if is_trap(routes, backups, fault, group) {
-      // Nothing else has changed, so a new trap has to use the new entry.
       prove not is_trap(routes, before.backups, fault, group)
+
+      // Nothing else has changed, so a new trap has to use the new entry.
       prove group.has(relay) and group.has(backup) and fault.blocks(relay, routes[relay].hop)
       way_out = if fault is :dark_site(_) { detour } else { path }
       journey_is_outside(routes, backups, fault, way_out, group)
@@ -150,10 +151,8 @@ pub proof fn bypass_rescues(table: Forwarding, relay: Site, backup: Site) {
 
   routes = table.best.routes
   path = whole_path(table.best, backup)
-  path_has_all_it_visits(routes, path, relay)
   if routes[relay].hop is :via(preferred) {
     path_has_all_it_visits(routes, path, preferred)
-    prove is_journey(routes, table.backups, :dark_site(preferred), path)
     pigeonhole_in_range(path, site => site, 0, routes.size)
     journey_ends_at_last_stop(table, :dark_site(preferred), path, routes.size)
   }
@@ -166,7 +165,6 @@ pub proof fn preferred_hops_get_through(table: Forwarding, start: Site) {
   claim gets_through(table, :nothing, start)
 
   path = whole_path(table.best, start)
-  prove is_journey(table.best.routes, table.backups, :nothing, path)
   pigeonhole_in_range(path, site => site, 0, table.best.routes.size)
   journey_ends_at_last_stop(table, :nothing, path, table.best.routes.size)
 }
