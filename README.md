@@ -16,8 +16,9 @@ This prints:
     Routes: 24 with a backup, 25 with no safe backup, 0 unreachable.
 
 The folder has to be new or empty, so old and new settings are never mixed. Every file in it has the
-same *edition*, which changes when any relay's table does. **Give all the relays the same edition,**
-since tables from different editions can loop together.
+same *edition*, a code that's worked out from all the relays' tables. Two different sets of tables have
+about one chance in four billion of sharing one. **Give all the relays the same edition,** since tables
+from different editions can loop together.
 
 The exit code is 1 for mistakes in the valley's file, which are listed with their lines, 2 for a wrong
 command line or a file that can't be read, and 3 if the folder can't be written.
@@ -69,22 +70,62 @@ back. So a village can be on a card even though radio links still lead to it.
 
 ## What's proved, and what's tested
 
-These are proved for the tables that the program computes, for every network:
+The proofs cover every valley, from the point where its file has been read. They're about runs that
+finish, and don't show that a run can't crash.
 
+**The tables**
+
+- Each table is the one for its own destination, and is strict exactly when `--strict` is given.
 - Following the preferred hops reaches the destination, and never visits a relay twice.
 - A destination is unreachable only if no chain of links leads to it, and no chain is cheaper than the
-  preferred path.
+  preferred path. A link's cost is 100,000 divided by its quality, rounded.
 - A backup is a linked neighbor other than the preferred one, and its best path avoids the relay that
   uses it.
-- With any one site, link or uplink down, traffic never visits a relay twice. With `--strict`'s rule,
-  that holds however many are down.
-- A relay goes without a backup only if every neighbor fails the program's test for a safe one. That
-  this test refuses no more than it should is only tested.
+- With any one site, link or uplink down, traffic never visits a relay twice, and never enters the dark
+  site or crosses the lost link. With `--strict`, it never visits a relay twice however many are down.
+- A relay that has a route goes without a backup only if each other neighbor's best path leads back
+  through it, or that neighbor would make a loop under some single fault, given the other relays'
+  backups. With `--strict`, a neighbor is also ruled out if it isn't nearer to the destination.
+- When its turn comes, a relay takes the cheapest backup that's open to it, counting its own link. In
+  the finished table, no backup is dearer than a neighbor whose best path avoids both the relay and its
+  preferred neighbor (with `--strict`, a nearer such neighbor).
 
-Reading the valley's file, turning quality into cost, choosing among safe backups, finding the villages
-that lose service and writing the files are only tested. test/follow_the_files.py forwards packets
-through the written settings of generated valleys, and checks the rules above and the cards against
-what happens. Simulated kills, power cuts and disk failures test that the folder is whole or absent.
-Site numbers' ranges and the sums of costs are checked at run time.
+The order of the turns, putting first the backups that get round a dark site, and how ties are broken
+are only tested, against plain models.
 
-A valley of 1,000 sites takes from 2 to 10 seconds, depending on its shape.
+**The settings**
+
+- A relay's settings have one row for the internet and one for each other site. Each row names its
+  table's hop and backup, and says `NO SAFE BACKUP` exactly when the table has none.
+
+Lining the rows up in columns is left to a library, and is only tested.
+
+**The cards**
+
+- A card lists exactly the villages that have service with everything working, and none while its site
+  is dark, going by where the tables take traffic and replies.
+- A village only counts as having service if a chain of working links joins one of its sites to a
+  gateway. With everything working, any such chain is enough.
+- The relay at which traffic or replies are found to stop is the one where they do.
+
+Wording those causes, wrapping the lines and the card's other sections are only tested.
+
+**The folder**
+
+- Files are only written by one call that saves a whole folder, and that call is told to sync it and not
+  to replace one that has files. Every file's text comes from the same tables, and is given their
+  edition.
+
+That the folder is then whole or absent is tested by simulated kills, power cuts and disk failures.
+That each text goes in its own site's file is only tested. So is the edition: the tests make every
+change to one hop or backup in a small valley, and compare 1,458 plans for valleys of four sites.
+
+**The rest**
+
+Reading the valley's file is only tested, except that every link, gateway and village is proved to
+refer to a site that exists. The summary and the warnings are only tested. test/follow_the_files.py,
+which shares no code with the program, forwards packets through the written settings of generated
+valleys, and checks the routes, the cards and the summary against what happens. Indexes and the sums of
+costs are checked at run time.
+
+A valley of 1,000 sites takes from about 1 to 10 seconds, depending on its shape and the computer.
