@@ -34,6 +34,9 @@ pub fn Mesh.new(site_count: Size) -> Mesh {
 pub fn Mesh.site_count(self) -> Size { @neighbors.size }
 
 pub fn Mesh.are_linked(self, a: Site, b: Site) -> Bool {
+  // Other claims rest on this, so it has one of its own.
+  claim result == (@neighbors.get(a) is some(links) and any link in links { link.site == b })
+
   a < @neighbors.size and @neighbors[a].any(neighbor => neighbor.site == b)
 }
 
