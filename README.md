@@ -102,13 +102,14 @@ Lining the rows up in columns is left to a library, and is only tested.
 
 **The cards**
 
-- A card lists exactly the villages that have service with everything working, and none while its site
-  is dark, going by where the tables take traffic and replies.
+- The list that's made for a card has exactly the villages that have service with everything working,
+  but not while its site is dark, going by where the tables take traffic and replies.
 - A village only counts as having service if a chain of working links joins one of its sites to a
   gateway. With everything working, any such chain is enough.
 - The relay at which traffic or replies are found to stop is the one where they do.
 
-Wording those causes, wrapping the lines and the card's other sections are only tested.
+Laying that list out on the page, the reasons beside each village and the card's other sections are
+only tested.
 
 **The folder**
 
