@@ -116,13 +116,33 @@ proof fn coming_back_is_a_loop(
 ) {
   require relay < before.best.routes.size, before.best.routes[relay].hop == :via(preferred)
   require is_journey(before.best.routes, before.backups, :dark_site(preferred), detour)
-  require detour.has(relay)
+  require detour.has(relay), detour.size <= before.best.routes.size
   claim would_loop(before, relay, detour[0])
 
   if detour.find(relay) is some(back) {
     backups = before.backups.with_item_at(relay, detour[0])
-    prove is_trap(before.best.routes, backups, :dark_site(preferred), detour[..back + 1])
+    group = detour[..back + 1]
+
+    // Each relay forwards to the next one, and the last one to the first.
+    prove every i in 0..=back {
+      forwards_to(before.best.routes, backups, :dark_site(preferred), group[i])
+        == group[if i < back { i + 1 } else { 0 }]
+    }
+
+    trap_is_a_loop(before, relay, detour[0], :dark_site(preferred), group)
   }
+}
+
+proof fn trap_is_a_loop(
+  before: Forwarding,
+  relay: Site,
+  backup: Site,
+  fault: Fault,
+  group: List<Site>,
+) {
+  require relay < before.backups.size, group.size <= Size.max_items()
+  require is_trap(before.best.routes, before.backups.with_item_at(relay, backup), fault, group)
+  claim would_loop(before, relay, backup)
 }
 
 spec fn whole_path(best: BestPaths, start: Site) -> [Site] {
