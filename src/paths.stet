@@ -117,6 +117,7 @@ pub fn BestPaths.to(mesh: Mesh, targets: [Site]) -> BestPaths {
         if route.hop is :arrived { route.cost == 0 }
       }
 
+      // A neighbor that gets cheaper still leaves each cost covering its own path.
       invariant every at in 0..routes.size { uses_a_link(mesh, routes, at) }
 
       invariant every at, route in routes {

@@ -97,8 +97,6 @@ proof fn way_out_adds_no_trap(
     every group: List<Site> { not is_trap(routes, backups, fault, group) }
   } by {
     if is_trap(routes, backups, fault, group) {
-      prove not is_trap(routes, before.backups, fault, group)
-
       // Nothing else has changed, so a new trap has to use the new entry.
       prove group.has(relay) and group.has(backup) and fault.blocks(relay, routes[relay].hop)
       way_out = if fault is :dark_site(_) { detour } else { path }
