@@ -129,3 +129,13 @@ test "two runs at once act as if one ran after the other" with scenarios {
 test "whatever fails, the folder is whole or absent" with scenarios {
   with_tool(() => check_all_or_nothing("pair out"))
 }
+
+test "wards that are written with a spaced # aren't taken for one village" with scenarios {
+  with_tool(() => {
+    write_file("wards", pair + "serves a Ward # 3, Kot\nserves b Ward # 4\nnote b Phone # 98410")
+    run = run_command("wards out")
+    expect run.exit_code == 1 and read_file("out/cards/b.txt") is none
+    expect run.stderr.lines().map(line => line.first_bytes(16))
+      == ["relays: wards:6:", "relays: wards:7:", "relays: wards:8:"]
+  })
+}

@@ -39,3 +39,9 @@ test "a malformed line is refused" {
     ..,
   }
 }
+
+test "a remark doesn't become part of a village's name" {
+  expect parse("serves a Tal" + each(" #seasonal, ask Pema", " ## old", "# May")) fails BadLine {
+    ..,
+  }
+}
