@@ -45,3 +45,34 @@ test "a remark doesn't become part of a village's name" {
     ..,
   }
 }
+
+table Piece | text: Str {
+  name      | "Tal"
+  number    | "३"
+  space     | " "
+  hash      | "#"
+  lone_hash | " # "
+  comma     | ","
+}
+
+fn without_spaces(text: Str) -> Text { text.replace(" ", "") }
+
+test "a note or a list of villages is read whole, or else refused" (pieces: List<Piece>) {
+  text = "Kot" + pieces.map(piece => piece.text).join("")
+  keyword = each("note", "serves")
+  statement = parse("{keyword} a {text}") catch _ {
+    expect text.has('#') or (keyword == "serves" and text.has(','))
+    return
+  }
+
+  match statement {
+    some(:note(_, note)) => expect without_spaces(note) == without_spaces(text)
+    some(:serves(_, names)) => {
+      expect without_spaces(names.join(",")) == without_spaces(text)
+
+      // Any other # could be the start of a remark.
+      for name in names { expect name.count("#") == name.count("#३") }
+    }
+    else => expect false
+  }
+}
