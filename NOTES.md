@@ -39,4 +39,6 @@
   `-`, can't start with `-`, and can't be `internet`.
 - A repeated site or link is a mistake, and so is a link from a site to itself. A repeated `gateway` or
   `serves` isn't.
-- The file is UTF-8. A comment starts with `#` at the start of a line, or with a `#` that stands alone.
+- A comment starts with `#` at the start of a line, or with a `#` that stands alone. On a `serves` or
+  `note` line, a `#` that stands alone is a mistake. In a village's name, a digit has to follow a `#`.
+- The file is UTF-8.

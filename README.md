@@ -41,6 +41,9 @@ command line or a file that can't be read, and 3 if the folder can't be written.
 | `serves SITE VILLAGE, …` | Villages that connect to the site. A village may be served by several. |
 | `note SITE TEXT` | A line for the site's card. |
 
+A comment starts with `#`. It can't follow a `serves` or a `note`, so put it on a line of its own there.
+Write a numbered name with no space after the `#`, as in `Ward #3`.
+
 ## Read the results
 
 These lines are from settings/clinic.conf:

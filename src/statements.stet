@@ -34,6 +34,13 @@ pub fn parse(line: Str) -> Statement? {
     message: "a line starts with site, gateway, link, serves or note, not \"{first}\"",
   }
 
+  // Only the writer knows whether "Ward # 3" is a name, or a name and a comment.
+  if keyword is :serves | :note and unicode.words(line).has("#") {
+    fail BadLine {
+      message: "a # that stands alone is unclear here: put a comment on its own line, or leave out the space, as in \"Ward #3\"",
+    }
+  }
+
   match (keyword, words[1..]) {
     (:site, [name]) => :site(new_site_name(name))
     (:gateway, [site]) => :gateway(site)
@@ -91,5 +98,18 @@ fn village_names(list: Str) -> List<Text> {
     fail BadLine { message: "a village's name is missing beside a comma" }
   }
 
+  if names.first_where(name => has_remark(name)) is some(name) {
+    fail BadLine {
+      message: "\"{name}\" can't name a village: put a comment on its own line, and use # only before a number",
+    }
+  }
+
   names
+}
+
+// "Ward #3" is a name, but "Tal #seasonal" is a name with a remark.
+fn has_remark(name: Str) -> Bool {
+  name.split('#')
+    .list()[1..]
+    .any(rest => not (rest.chars.first() is some(c) and unicode.is_digit(c)))
 }
