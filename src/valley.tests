@@ -60,3 +60,8 @@ test "a damaged file is read or refused, and never crashes" (position: u16, new_
   if new_byte is some(byte) { input[index] = byte } else { input.truncate(index) }
   _ = mistakes_in(input.utf8_lossy())
 }
+
+test "a line isn't swallowed by one that ends with a lone carriage return" {
+  first = each("# New in May", "serves a Tal", "note a Ask Pema.")
+  expect mistakes_in("site a\ngateway a\n{first}\rserves a Kot\n").map(mistake => mistake.0) == [3]
+}
