@@ -1,3 +1,5 @@
+import extra/ucd/breaks
+
 fn mistakes_in(text: Str) -> List<(Int?, Text)> {
   _ = parse(text) catch e {
     return e.mistakes.map(mistake => (mistake.line, mistake.message))
@@ -64,4 +66,37 @@ test "a damaged file is read or refused, and never crashes" (position: u16, new_
 test "a line isn't swallowed by one that ends with a lone carriage return" {
   first = each("# New in May", "serves a Tal", "note a Ask Pema.")
   expect mistakes_in("site a\ngateway a\n{first}\rserves a Kot\n").map(mistake => mistake.0) == [3]
+}
+
+// Asks Unicode's rules for laying out text, and not the parser.
+fn line_breaks() -> List<Text> {
+  var found = List<Text>()
+  for code in 0..=0xffff {
+    c = Char.of(u32(code)) else continue
+    text = "a{c}b"
+    if breaks.line_segments(text).first() is some(first)
+        and first.text == "a"
+        and first.break_kind is :mandatory {
+      found.push("{c}")
+    }
+  }
+
+  found
+}
+
+test "whatever ends a line, the file is read as it looks, or else refused" {
+  lines =
+    sample.lines() + ["# A comment", "link ridge pass 80% # in May", "site pass", "serves pass Lek"]
+  expected = parse(lines.join("\n"))
+  endings = line_breaks()
+  expect endings.size == 7
+  for ending in endings {
+    for at in 1..lines.size {
+      read = parse(lines[..at].join("\n") + ending + lines[at..].join("\n")) catch _ { continue }
+      expect read == expected
+    }
+
+    // Next to an ordinary ending it hides nothing.
+    expect parse(lines.join(ending + "\n" + ending)) == expected
+  }
 }
