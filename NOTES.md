@@ -41,4 +41,5 @@
   `serves` isn't.
 - A comment starts with `#` at the start of a line, or with a `#` that stands alone. On a `serves` or
   `note` line, a `#` that stands alone is a mistake. In a village's name, a digit has to follow a `#`.
-- The file is UTF-8.
+- The file is UTF-8, and its lines end with LF or CR LF. Any other line break inside a line is a mistake,
+  even in a comment.

@@ -24,6 +24,13 @@ table Keyword | example: Str {
 
 // Returns none for a line that has nothing but a comment or spaces.
 pub fn parse(line: Str) -> Statement? {
+  // An editor shows what follows as a line of its own, so not even a comment may swallow it.
+  if unicode.trim(line).chars.any(is_line_break) {
+    fail BadLine {
+      message: "this line has an unusual line break in it: end each line with LF or CR LF",
+    }
+  }
+
   words = words_before_comment(line)
   first = try words.first()
   if words.any(word => word.chars.any(c => c.is_unsafe_to_print())) {
@@ -50,6 +57,8 @@ pub fn parse(line: Str) -> Statement? {
     else => fail BadLine { message: "expected a line like \"{keyword.example}\"" }
   }
 }
+
+fn is_line_break(c: Char) -> Bool { c is '\n'..='\r' | '\u{85}' | '\u{2028}' | '\u{2029}' }
 
 // Within a line, only a # that stands alone starts a comment, so that "Ward #3" can be a name.
 fn words_before_comment(line: Str) -> List<Str> {
