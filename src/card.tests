@@ -52,3 +52,9 @@ test "a long note is wrapped to the page" {
   card = card_for("a", "site a\ngateway a\nnote a " + "Go uphill. ".repeat(40))
   expect card.lines().all(line => line.size <= 72) and card.count("uphill") == 40
 }
+
+test "a joiner that nobody can see doesn't make two villages of one" {
+  fork = "site a\nsite b\nsite g\ngateway g\nlink g a 90%\nlink g b 90%\n"
+  card = card_for(each("a", "b"), fork + "serves a भञ्ज्याङ्\nserves b भञ्ज्याङ्\u{200c}")
+  expect card.contains("LOSE SERVICE\n  None.\n")
+}
