@@ -100,3 +100,25 @@ test "whatever ends a line, the file is read as it looks, or else refused" {
     expect parse(lines.join(ending + "\n" + ending)) == expected
   }
 }
+
+fn invisible_chars() -> List<Char> {
+  List
+    .filled_by(0xe1000, code => code)
+    .filter_map(code => Char.of(u32(code)))
+    .filter(c => unicode.is_default_ignorable(c) and not c.is_unsafe_to_print())
+}
+
+test "an invisible character never changes which site or village a line means" {
+  known = sample + "\nserves ridge Upper Tal\n"
+  line =
+    each("serves _bazaar _Upper Tal", "serves ba_zaar Upper _ T_al", "serves bazaar_ Upper Tal _")
+  expected = parse(known + line.replace("_", ""))
+  for c in invisible_chars() { expect parse(known + line.replace("_", "{c}")) == expected }
+}
+
+test "an invisible character never makes a new name" {
+  line = each("site _", "site ridge_", "site inter_net", "serves ridge _", "serves ridge Kot, _ _")
+  for c in invisible_chars() {
+    expect mistakes_in(sample + "\n" + line.replace("_", "{c}")).map(mistake => mistake.0) == [8]
+  }
+}
