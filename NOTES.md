@@ -35,8 +35,9 @@
 - With `--strict`, of two equally distant relays, the one whose name comes first counts as nearer.
 - A site with no links to a gateway still gets its files, with a warning. A village that never has
   service gets a warning, and is on no card. A valley with no villages gets a warning too.
-- Names of sites and villages match whatever their case. A site's name has letters, digits, `_` and
-  `-`, can't start with `-`, and can't be `internet`.
+- Names of sites and villages match whatever their case, and whatever invisible characters they have,
+  such as joiners. A site's name has letters, digits, `_` and `-`, can't start with `-`, and can't be
+  `internet`.
 - A repeated site or link is a mistake, and so is a link from a site to itself. A repeated `gateway` or
   `serves` isn't.
 - A comment starts with `#` at the start of a line, or with a `#` that stands alone. On a `serves` or

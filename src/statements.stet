@@ -68,15 +68,22 @@ fn words_before_comment(line: Str) -> List<Str> {
   words
 }
 
+// Two names mean the same site or village if they have the same key. It leaves out case, and the
+// characters that can't be seen, such as the joiners that some keyboards add.
+pub fn name_key(name: Str) -> Text {
+  visible = unicode.split_where(name, unicode.is_default_ignorable).join("")
+  unicode.name_key(unicode.words(visible).join(" "))
+}
+
 // A site's name becomes the name of its files, and a single word in the settings.
 fn new_site_name(name: Str) -> Text {
-  if name.starts_with("-") or not name.chars.all(is_name_char) {
+  if name.starts_with("-") or name_key(name).is_empty() or not name.chars.all(is_name_char) {
     fail BadLine {
       message: "\"{name}\" can't name a site: use letters, digits, _ and -, and don't start with -",
     }
   }
 
-  if unicode.name_key(name) == internet {
+  if name_key(name) == internet {
     fail BadLine { message: "\"{name}\" can't name a site, since it's what the gateways lead to" }
   }
 
@@ -103,7 +110,7 @@ fn parse_quality(word: Str) -> Quality {
 
 fn village_names(list: Str) -> List<Text> {
   names: List<Text> = list.split(',').map(name => Text(name.trim()))
-  if names.any(name => name.is_empty()) {
+  if names.any(name => name_key(name).is_empty()) {
     fail BadLine { message: "a village's name is missing beside a comma" }
   }
 

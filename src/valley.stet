@@ -1,7 +1,6 @@
 // A valley as its volunteers describe it: named sites, links, gateways and villages.
-import unicode
 import ./mesh { Mesh, Site }
-import ./statements { BadLine, Statement }
+import ./statements { BadLine, Statement, name_key }
 
 pub data SiteDetails { name: Text, notes: List<Text> = [] }
 
@@ -29,7 +28,7 @@ pub data Invalid { mistakes: List<Mistake> }
 
 type Line { number: Int, statement: Statement }
 
-// The valley so far. The maps' keys are from `unicode.name_key`.
+// The valley so far. The maps' keys are from `name_key`.
 type Draft { valley: Valley, sites: Map<Text, Site>, villages: Map<Text, Village> = Map() }
   claim every _, site in @sites { site < @valley.sites.size }
   claim every _, village in @villages {
@@ -83,7 +82,7 @@ fn Draft.with_sites(lines: [Line], edit mistakes: List<Mistake>) -> Draft {
   var names = Map<Text, Text>()
   for line in lines {
     :site(name) = line.statement else continue
-    if names.put(unicode.name_key(name), name) is some(earlier) {
+    if names.put(name_key(name), name) is some(earlier) {
       mistakes.push(Mistake {
         line: line.number,
         message: "there's already a site named \"{earlier}\"",
@@ -101,8 +100,7 @@ fn Draft.with_sites(lines: [Line], edit mistakes: List<Mistake>) -> Draft {
 }
 
 fn Draft.site(self, name: Str) -> Site {
-  @sites.get(unicode.name_key(name))
-    else fail BadLine { message: "there's no site named \"{name}\"" }
+  @sites.get(name_key(name)) else fail BadLine { message: "there's no site named \"{name}\"" }
 }
 
 fn Draft.apply(edit self, statement: Statement) {
@@ -113,7 +111,7 @@ fn Draft.apply(edit self, statement: Statement) {
     :serves(name, villages) => {
       site = @site(name)
       for village in villages {
-        _ = @villages.get_or_insert(unicode.name_key(village), Village { name: village }).sites
+        _ = @villages.get_or_insert(name_key(village), Village { name: village }).sites
           .push_unique(site)
       }
     }

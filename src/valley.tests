@@ -1,3 +1,4 @@
+import unicode
 import extra/ucd/breaks
 
 fn mistakes_in(text: Str) -> List<(Int?, Text)> {
