@@ -58,3 +58,9 @@ test "a joiner that nobody can see doesn't make two villages of one" {
   card = card_for(each("a", "b"), fork + "serves a भञ्ज्याङ्\nserves b भञ्ज्याङ्\u{200c}")
   expect card.contains("LOSE SERVICE\n  None.\n")
 }
+
+test "an Urdu keyboard's comma doesn't make one village of two" {
+  fork = "site a\nsite b\nsite g\ngateway g\nlink g a 90%\nlink g b 90%\n"
+  card = card_for("b", fork + "serves a ہنزہ، نگر\nserves b نگر")
+  expect card.contains("LOSE SERVICE\n  None.\n")
+}
