@@ -76,3 +76,22 @@ test "a note or a list of villages is read whole, or else refused" (pieces: List
     else => expect false
   }
 }
+
+table Script | village: Str  | comma: Char {
+  latin      | "Upper Tal"   | ','
+  nepali     | "माथिल्लो ताल" | ','
+  newa       | "𑐫𑐮"          | '\u{1144d}'
+  urdu       | "ہنزہ"        | '\u{60c}'
+  chinese    | "吉隆"        | '\u{ff0c}'
+  tibetan    | "དགོན་པ།"      | '\u{3001}'
+}
+
+test "a list of villages in any mix of scripts is read back as it was written" (
+  first: Script,
+  rest: List<Script>,
+) {
+  gap = each("", " ", "\u{3000}")
+  line =
+    "serves a {first.village}" + rest.map(next => "{gap}{next.comma}{gap}{next.village}").join("")
+  expect parse(line) == :serves("a", ([first] + rest).map(script => Text(script.village)))
+}
