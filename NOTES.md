@@ -38,6 +38,8 @@
 - Names of sites and villages match whatever their case, and whatever invisible characters they have,
   such as joiners. A site's name has letters, digits, `_` and `-`, can't start with `-`, and can't be
   `internet`.
+- Villages are separated by `,`, or by the comma of Urdu, Chinese or Newa. Any other mark, such as `;`
+  or Tibetan's `།`, is part of a name.
 - A repeated site or link is a mistake, and so is a link from a site to itself. A repeated `gateway` or
   `serves` isn't.
 - A comment starts with `#` at the start of a line, or with a `#` that stands alone. On a `serves` or

@@ -109,7 +109,7 @@ fn parse_quality(word: Str) -> Quality {
 }
 
 fn village_names(list: Str) -> List<Text> {
-  names: List<Text> = list.split(',').map(name => Text(name.trim()))
+  names: List<Text> = unicode.split_where(list, is_comma).map(name => Text(name.trim()))
   if names.any(name => name_key(name).is_empty()) {
     fail BadLine { message: "a village's name is missing beside a comma" }
   }
@@ -122,6 +122,9 @@ fn village_names(list: Str) -> List<Text> {
 
   names
 }
+
+// Besides ASCII's, these are the commas of Urdu, Chinese (which has two) and Newa.
+fn is_comma(c: Char) -> Bool { c is ',' | '\u{60c}' | '\u{3001}' | '\u{ff0c}' | '\u{1144d}' }
 
 // "Ward #3" is a name, but "Tal #seasonal" is a name with a remark.
 fn has_remark(name: Str) -> Bool {
