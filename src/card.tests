@@ -64,3 +64,10 @@ test "an Urdu keyboard's comma doesn't make one village of two" {
   card = card_for("b", fork + "serves a ہنزہ، نگر\nserves b نگر")
   expect card.contains("LOSE SERVICE\n  None.\n")
 }
+
+test "a note that has no spaces is wrapped to the page too, and loses nothing" {
+  note = each("ལྡེ་མིག་ཇ་ཁང་ན་ཡོད་", "钥匙在茶馆。", "9841000000/").repeat(20)
+  card = card_for("a", "site a\ngateway a\nnote a {note}")
+  expect card.lines().all(line => unicode.display_width(line) <= 72)
+  expect card.replace("\n  ", "").ends_with("NOTES\n- {note}\n")
+}
