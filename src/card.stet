@@ -1,6 +1,6 @@
 // A site's repair card, as plain text that fits the width of a printed page.
 import unicode
-import unicode/wrapping
+import extra/ucd/breaks
 import ./mesh { Site }
 import ./outage { Cause, loses_service }
 import ./plan { Plan }
@@ -35,9 +35,12 @@ fn section(title: Str, items: [Text]) -> Text {
   var text = "\n{title}\n"
   if items.is_empty() { text.add("{indent}None.\n") }
   for item in items {
-    lines =
-      wrapping.at_spaces(item, F64(width - indent.size), word => F64(unicode.display_width(word)))
-    text.add("- " + lines.join("\n{indent}") + "\n")
+    rows = breaks.wrap_with_measure(
+      item,
+      F64(width - indent.size),
+      word => F64(unicode.display_width(word)),
+    )
+    text.add("- " + rows.map(row => row.to_text()).join("\n{indent}") + "\n")
   }
 
   text
