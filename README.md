@@ -56,6 +56,9 @@ A gateway reaches the internet `by uplink`, and a destination that no links lead
 The preferred path is the one that needs the fewest transmissions, so a 50% link counts as two perfect
 ones.
 
+**A relay must use a backup only while it can't reach the preferred neighbor itself,** or for a gateway,
+while its own uplink is down. Relays that switch because of a fault further along can loop.
+
 A backup is safe if its own best path avoids the relay that uses it, and if traffic also can't come
 back through other relays' backups while the preferred neighbor is dark. That rules out loops when any
 one site, link or uplink fails. **If several fail at once, backups can still loop.** Add `--strict` to

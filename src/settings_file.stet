@@ -11,7 +11,8 @@ pub fn text(plan: Plan, edition: Str, relay: Site) -> Text {
   )
 
   """
-    # Use a backup only while the preferred way is down. With no safe backup, drop the traffic.
+    # Use a backup only while this relay's own link to the preferred neighbor (or its uplink) is down.
+    # Never use it for a fault further on, or traffic may loop. With no safe backup, drop the traffic.
     # Every relay needs the same edition, or traffic may loop.
     relay {plan.valley.name(relay)}
     edition {edition}

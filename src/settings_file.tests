@@ -15,7 +15,8 @@ const sample = """
 // For the destination ridge, bazaar and pass could loop if each had the other. Pass is farther.
 test "a relay's file has a line for the internet and for every other site" {
   expect text(Plan(valley.parse(sample)), "0badcafe", 0) == """
-    # Use a backup only while the preferred way is down. With no safe backup, drop the traffic.
+    # Use a backup only while this relay's own link to the preferred neighbor (or its uplink) is down.
+    # Never use it for a fault further on, or traffic may loop. With no safe backup, drop the traffic.
     # Every relay needs the same edition, or traffic may loop.
     relay bazaar
     edition 0badcafe
