@@ -8,8 +8,20 @@
 2. **Should `--strict` be the default?** In a ring, the two relays on the far side back each other up.
    That saves their villages when either side fails, but they loop if both sides do. Two gateways
    that back each other up likewise loop if both uplinks fail. We keep such backups, since ruling
-   them out costs service in the commoner case of one fault. `--strict` rules them out.
+   them out costs service in the commoner case of one fault. `--strict` rules them out. In
+   examples/valley.txt, 5 of the 21 pairs of dark sites cause a loop. `--strict` has none, but then three
+   more villages lose service to one dark site.
 3. **Which format do the relays read?** The spec names no firmware, so the settings are plain text.
+   Whichever it is has to switch to a backup on the state of its own link, and not of the whole path.
+4. **Can two villages have the same name?** We take them for one village with two sites. So with
+   `serves a Deurali` and `serves b Deurali`, neither card lists Deurali, and there's no warning. The
+   other way round, a misspelled name is a second village. Declaring villages, as sites are, would
+   catch both, but every file would need more lines.
+5. **Should a village lose service while radio links still lead to it?** In examples/valley.txt, Gompa
+   Gaun does when ridge is dark, though pass links to clinic. The spec's rule allows dam no backup for
+   the replies. Saving it would take tunnels, or tables that change after a fault.
+6. **Should a card have an edition of its own?** The edition covers just the tables. After a change to
+   villages or notes alone, relays need no visit, but an outdated card looks as current as a new one.
 
 ## Rules that must always hold
 1. Following the preferred hops reaches the destination, and never visits a relay twice.
@@ -25,7 +37,8 @@
 - Between equally cheap paths, a relay prefers the neighbor that's nearer to the destination, and then
   the one whose name comes first. The order of the file's lines never changes a table.
 - All uplinks count as equally good, and traffic between two sites never goes through the internet.
-- A gateway's backup for the internet is a neighbor whose best path leads to another gateway.
+- A gateway's backup for the internet is a neighbor whose best path leads to another gateway. With
+  `--strict`, it can only be a gateway that it links to directly.
 - A backup that gets traffic through while the preferred neighbor is dark beats one that only covers a
   lost link. Relays choose in turn, the farthest from the destination first, and each takes the
   cheapest that's open to it then. So if only one of two relays can have the other, it's usually the
@@ -46,3 +59,4 @@
   `note` line, a `#` that stands alone is a mistake. In a village's name, a digit has to follow a `#`.
 - The file is UTF-8, and its lines end with LF or CR LF. Any other line break inside a line is a mistake,
   even in a comment.
+- An empty folder has to be given by its own name. `.` and a link to a folder are refused.

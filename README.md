@@ -38,7 +38,7 @@ command line or a file that can't be read, and 3 if the folder can't be written.
 | `site NAME` | A site with one relay. Its name is one word, in any script. |
 | `gateway SITE` | The site has an uplink to the internet. A valley needs at least one. |
 | `link SITE SITE QUALITY%` | A two-way radio link, and the share of packets that cross it at the first try, from 1% to 100%. |
-| `serves SITE VILLAGE, …` | Villages that connect to the site. A village may be served by several. |
+| `serves SITE VILLAGE, …` | Villages that connect to the site. A village may be served by several, so give two villages of the same name different ones, such as Upper and Lower Deurali. |
 | `note SITE TEXT` | A line for the site's card. |
 
 A comment starts with `#`. It can't follow a `serves` or a `note`, so put it on a line of its own there.
@@ -65,6 +65,9 @@ one site, link or uplink fails. **If several fail at once, backups can still loo
 rule that out too. It lists only backups that are nearer to the destination, so there are fewer, and
 one dark site may cut off more villages.
 
+A backup always covers the loss of the link, but its path may still need the preferred neighbor. So go by
+that neighbor's card to see who loses service when it's dark.
+
 This is from cards/ridge.txt:
 
     IF THIS SITE GOES DARK, THESE VILLAGES LOSE SERVICE
@@ -77,7 +80,8 @@ back. So a village can be on a card even though radio links still lead to it.
 ## What's proved, and what's tested
 
 The proofs cover every valley, from the point where its file has been read. They're about runs that
-finish, and don't show that a run can't crash.
+finish, and don't show that a run can't crash. They assume that all relays have the same edition, and
+use their backups only as described above.
 
 **The tables**
 
@@ -97,7 +101,7 @@ finish, and don't show that a run can't crash.
   preferred neighbor (with `--strict`, a nearer such neighbor).
 
 The order of the turns, putting first the backups that get round a dark site, and how ties are broken
-are only tested, against plain models.
+are only tested, against plain models. So is that a backup gets traffic through when the link is lost.
 
 **The settings**
 
@@ -120,12 +124,12 @@ only tested.
 **The folder**
 
 - Files are only written by one call that saves a whole folder, and that call is told to sync it and not
-  to replace one that has files. Every file's text comes from the same tables, and is given their
-  edition.
+  to replace one that has files. All the settings and cards are made from the same tables, and are
+  given their edition.
 
-That the folder is then whole or absent is tested by simulated kills, power cuts and disk failures.
-That each text goes in its own site's file is only tested. So is the edition: the tests make every
-change to one hop or backup in a small valley, and compare 1,458 plans for valleys of four sites.
+That the folder is then whole or absent is tested by simulated kills, power cuts and disk failures. That
+every site gets both files, each with its own text, is only tested. So is the edition: the tests make
+every change to one hop or backup in a small valley, and compare 1,458 plans for valleys of four sites.
 
 **The rest**
 
@@ -135,4 +139,5 @@ which shares no code with the program, forwards packets through the written sett
 valleys, and checks the routes, the cards and the summary against what happens. Indexes and the sums of
 costs are checked at run time.
 
-A valley of 1,000 sites takes from about 1 to 10 seconds, depending on its shape and the computer.
+A valley of 200 sites takes a second or less. One of 1,000 sites with a few links each takes up to about
+20 seconds, depending on its shape and the computer, and minutes if every site links to every other.
