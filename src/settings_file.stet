@@ -4,6 +4,12 @@ import ./mesh { Site }
 import ./plan { Destination, Plan }
 import ./valley { Valley }
 
+const instructions = """
+  # Use a backup only while this relay's own link to the preferred neighbor (or its uplink) is down.
+  # Never use it for a fault further on, or traffic may loop. With no safe backup, drop the traffic.
+  # Every relay needs the same edition, or traffic may loop.
+  """
+
 pub fn text(plan: Plan, edition: Str, relay: Site) -> Text {
   // The file ends with its relay, its edition and its rows.
   claim result.ends_with(
@@ -11,9 +17,7 @@ pub fn text(plan: Plan, edition: Str, relay: Site) -> Text {
   )
 
   """
-    # Use a backup only while this relay's own link to the preferred neighbor (or its uplink) is down.
-    # Never use it for a fault further on, or traffic may loop. With no safe backup, drop the traffic.
-    # Every relay needs the same edition, or traffic may loop.
+    {instructions}
     relay {plan.valley.name(relay)}
     edition {edition}
 
