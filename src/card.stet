@@ -1,12 +1,14 @@
 // A site's repair card, as plain text that fits the width of a printed page.
 import unicode
-import extra/ucd/breaks
+import unicode/wrapping
 import ./mesh { Site }
 import ./outage { Cause, loses_service }
 import ./plan { Plan }
 
 const width = 72
 const indent = "  "
+const item_width = width - indent.size
+const tibetan_syllable_end = '\u{0f0b}'
 
 pub fn text(plan: Plan, edition: Str, site: Site) -> Text {
   claim result.contains(
@@ -35,15 +37,30 @@ fn section(title: Str, items: [Text]) -> Text {
   var text = "\n{title}\n"
   if items.is_empty() { text.add("{indent}None.\n") }
   for item in items {
-    rows = breaks.wrap_with_measure(
-      item,
-      F64(width - indent.size),
-      word => F64(unicode.display_width(word)),
-    )
-    text.add("- " + rows.map(row => row.to_text()).join("\n{indent}") + "\n")
+    rows = wrapping.at_spaces(item, F64(item_width), word => F64(unicode.display_width(word)))
+    text.add("- " + rows.flat_map(row => split_to_fit(row)).join("\n{indent}") + "\n")
   }
 
   text
+}
+
+// A row is too wide if it has no spaces to wrap at, as in Tibetan or Chinese. It's cut after a
+// Tibetan syllable where there is one, and otherwise between two characters.
+fn split_to_fit(row: Str) -> List<Text> {
+  if unicode.display_width(row) <= item_width { return [row] }
+  var rows = List<Text>(), current = ""
+  for grapheme in unicode.graphemes(row) {
+    while not current.is_empty() and unicode.display_width(current + grapheme) > item_width {
+      (syllables, rest) = unicode.split_suffix_where(current, c => c != tibetan_syllable_end)
+      cut = if syllables.is_empty() { rest.size } else { syllables.size }
+      rows.push(current[..cut])
+      current = Text(current[cut..])
+    }
+
+    current.add(grapheme)
+  }
+
+  rows + [current]
 }
 
 fn losses(plan: Plan, site: Site) -> List<Text> {

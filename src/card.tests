@@ -71,3 +71,24 @@ test "a note that has no spaces is wrapped to the page too, and loses nothing" {
   expect card.lines().all(line => unicode.display_width(line) <= 72)
   expect card.replace("\n  ", "").ends_with("NOTES\n- {note}\n")
 }
+
+test "Tibetan is cut after a syllable" {
+  rows = split_to_fit("ལྡེ་མིག་ཇ་ཁང་ན་ཡོད་".repeat(20))
+  expect rows.size == 5 and rows.all(row => row.ends_with("་"))
+}
+
+table Sample | text: Str {
+  word       | "key"
+  digits     | "9841000000984100000098410000009841"
+  nepali     | "भञ्ज्याङ्"
+  tibetan    | "ཡོད་"
+  chinese    | "钥匙在茶馆钥匙在茶馆"
+  space      | " "
+}
+
+test "any item fits the page, and loses nothing but spaces" (samples: List<Sample>) {
+  item = "a" + samples.map(sample => sample.text).join("")
+  lines = section("T", [item]).lines().map(line => Text(line))
+  expect lines.all(line => unicode.display_width(line) <= 72)
+  expect lines.join("").replace(" ", "") == "T-" + item.replace(" ", "")
+}

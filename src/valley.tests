@@ -1,5 +1,4 @@
 import unicode
-import extra/ucd/breaks
 
 fn mistakes_in(text: Str) -> List<(Int?, Text)> {
   _ = parse(text) catch e {
@@ -69,20 +68,14 @@ test "a line isn't swallowed by one that ends with a lone carriage return" {
   expect mistakes_in("site a\ngateway a\n{first}\rserves a Kot\n").map(mistake => mistake.0) == [3]
 }
 
-// Asks Unicode's rules for laying out text, and not the parser.
-fn line_breaks() -> List<Text> {
-  var found = List<Text>()
-  for code in 0..=0xffff {
-    c = Char.of(u32(code)) else continue
-    text = "a{c}b"
-    if breaks.line_segments(text).first() is some(first)
-        and first.text == "a"
-        and first.break_kind is :mandatory {
-      found.push("{c}")
-    }
-  }
+fn chars_where(is_wanted: fn(Char) -> Bool) -> List<Char> {
+  List.filled_by(0x110000, code => code).filter_map(code => Char.of(u32(code))).filter(is_wanted)
+}
 
-  found
+// Asks Unicode's tables, and not the parser: any whitespace but a space or a tab ends a line.
+fn line_breaks() -> List<Text> {
+  chars_where(c => c.is_space() and c != '\t' and unicode.category(c) is not :space_separator)
+    .map(c => "{c}")
 }
 
 test "whatever ends a line, the file is read as it looks, or else refused" {
@@ -103,10 +96,7 @@ test "whatever ends a line, the file is read as it looks, or else refused" {
 }
 
 fn invisible_chars() -> List<Char> {
-  List
-    .filled_by(0xe1000, code => code)
-    .filter_map(code => Char.of(u32(code)))
-    .filter(c => unicode.is_default_ignorable(c) and not c.is_unsafe_to_print())
+  chars_where(c => unicode.is_default_ignorable(c) and not c.is_unsafe_to_print())
 }
 
 test "an invisible character never changes which site or village a line means" {
