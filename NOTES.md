@@ -1,38 +1,27 @@
 # Notes
 
 ## Open questions for the owner
-1. **The spec's rule for a backup can loop, so ours is stricter.** Say that A and B both prefer E, and
-   each is the other's backup. Each one's best path avoids the other, as the spec asks. But when E
-   goes dark, they pass traffic back and forth. The spec also says that backups can't loop, so we
-   list only one of those two, and mark the other relay as having no safe backup.
-2. **Should `--strict` be the default?** In a ring, the two relays on the far side back each other up.
-   That saves their villages when either side fails, but they loop if both sides do. Two gateways
-   that back each other up likewise loop if both uplinks fail. We keep such backups, since ruling
-   them out costs service in the commoner case of one fault. `--strict` rules them out. In
-   examples/valley.txt, 5 of the 21 pairs of dark sites cause a loop. `--strict` has none, but then three
-   more villages lose service to one dark site.
-3. **Which format do the relays read?** The spec names no firmware, so the settings are plain text.
-   Whichever it is has to switch to a backup on the state of its own link, and not of the whole path.
-4. **Can two villages have the same name?** We take them for one village with two sites. So with
-   `serves a Deurali` and `serves b Deurali`, neither card lists Deurali, and there's no warning. The
-   other way round, a misspelled name is a second village. Declaring villages, as sites are, would
-   catch both, but every file would need more lines.
-5. **Should a village lose service while radio links still lead to it?** In examples/valley.txt, Gompa
-   Gaun does when ridge is dark, though pass links to clinic. The spec's rule allows dam no backup for
-   the replies. Saving it would take tunnels, or tables that change after a fault.
-6. **Should a card have an edition of its own?** The edition covers just the tables. After a change to
-   villages or notes alone, relays need no visit, but an outdated card looks as current as a new one.
+1. **Should the visits warn of trouble that's there before the first one?** Old tables in a changed
+   valley can already loop, or leave a village without service. The ticket only asks that no step makes
+   things worse, so we say nothing, and the visit that mends it gets no priority.
 
 ## Rules that must always hold
 1. Following the preferred hops reaches the destination, and never visits a relay twice.
 2. A backup is listed only if its own best path avoids the relay that is using it.
-3. When a site, a link or an uplink fails, traffic never goes round in a loop. With `--strict`, it
-   never does however many fail.
+3. When a site, a link or an uplink fails, one edition's tables never send traffic round in a loop.
+   With `--strict`, they never do however many fail.
 4. A destination with no safe backup is plainly marked, and a safe backup is never overlooked.
 5. A site's card names exactly the villages that lose service when that site goes dark.
 6. Nobody carries a half-written or mixed set of settings up a mountain.
+7. Taken in the listed order, no step of the visits starts a loop, breaks a working route or cuts off a
+   village.
+8. After the last step, every relay holds exactly its new table, and nobody has walked to a relay whose
+   table didn't change.
+9. OLD, the folder that `--from` names, is never altered.
 
 ## Other rules that a user would notice
+- The rule for a backup is stricter than the spec's. If two relays prefer the same neighbor, only one
+  can have the other as its backup, since they'd loop while that neighbor is dark.
 - A link costs 100,000 divided by its quality in percent, rounded to the nearest whole number.
 - Between equally cheap paths, a relay prefers the neighbor that's nearer to the destination, and then
   the one whose name comes first. The order of the file's lines never changes a table.
@@ -60,3 +49,16 @@
 - The file is UTF-8, and its lines end with LF or CR LF. Any other line break inside a line is a mistake,
   even in a comment.
 - An empty folder has to be given by its own name. `.` and a link to a folder are refused.
+- OLD's settings are the `.conf` files directly in OLD/settings. Each has to be named after its relay,
+  and keep its lines in their order. A `#` anywhere starts a comment there, and a byte-order mark is
+  ignored.
+- An OLD that can be read but has no settings isn't a whole edition, so the exit code is 1. A card that's
+  there but can't be read gives 2.
+- A FOLDER inside OLD is refused with exit code 3, since it would alter OLD.
+- A change to just the case or the invisible characters of a site's name needs no visit, though it makes
+  a new edition. Any other change of name retires one site and adds another.
+- Adding or retiring a site changes every relay's destinations, so every relay is visited.
+- Between visits, a relay drops traffic if its preferred way and its backup are both down. A new gateway
+  doesn't use its uplink until its visit. Traffic for a retired site isn't a route.
+- Old and new cards are compared byte for byte, apart from the edition in the heading. So a card whose
+  line endings were changed is reprinted.
