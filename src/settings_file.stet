@@ -2,7 +2,15 @@
 import unicode
 import ./mesh { Site }
 import ./plan { Destination, Plan }
+import ./statements { is_line_break }
 import ./valley { Valley }
+
+// What a file says, with its names as they're spelled there.
+pub data Settings { relay: Text, edition: Text, rows: List<Row> }
+pub data Row { destination: Text, preferred: Way, backup: Text? }
+pub type Way = uplink | via(Text) | unreachable
+
+pub data Malformed { message: Text }
 
 const instructions = """
   # Use a backup only while this relay's own link to the preferred neighbor (or its uplink) is down.
@@ -68,4 +76,36 @@ fn row(plan: Plan, relay: Site, destination: Destination) -> List<Text> {
   }
 
   ["to {plan.name(destination)}", preferred, backup]
+}
+
+// Reads back what `text` wrote, whatever has happened to its comments, spacing and line endings.
+pub fn parse(file: Str) -> Settings {
+  // No name has a # in it, so one can only start a comment.
+  lines = unicode.split_where(file.trim_prefix("\u{feff}"), is_line_break)
+    .map(line => unicode.words(line.cut('#').0))
+    .filter(words => not words.is_empty())
+
+  [["relay", relay], ["edition", edition], _, ..] = lines
+    else fail Malformed { message: "expected its relay, its edition and then its table" }
+
+  Settings { relay, edition, rows: lines[2..].map(words => parse_row(words)) }
+}
+
+fn parse_row(words: [Str]) -> Row {
+  (preferred, rest) = match words {
+    ["to", _, "by", "uplink", ..] => (Way.uplink, words[4..])
+    ["to", _, "via", next, ..] => (Way.via(next), words[4..])
+    ["to", _, "UNREACHABLE", ..] => (Way.unreachable, words[3..])
+    else => fail not_a_row(words)
+  }
+
+  match rest {
+    ["backup", next] => Row { destination: words[1], preferred, backup: Text(next) }
+    ["NO", "SAFE", "BACKUP"] => Row { destination: words[1], preferred, backup: none }
+    else => fail not_a_row(words)
+  }
+}
+
+fn not_a_row(words: [Str]) -> Malformed {
+  Malformed { message: "\"{words.join(" ")}\" isn't a row of a table" }
 }

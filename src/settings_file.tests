@@ -34,3 +34,48 @@ test "a reachable destination with no safe backup is marked" {
   expect lines.has("to internet  via bazaar   backup pass")
   expect lines.has("to bazaar    via bazaar   NO SAFE BACKUP")
 }
+
+fn sample_file() -> Text { text(Plan(valley.parse(sample)), "0badcafe", 0) }
+
+test "a file is read back as it was written" {
+  expect parse(sample_file()) == Settings {
+    relay: "bazaar",
+    edition: "0badcafe",
+    rows: [
+      Row { destination: "internet", preferred: :uplink, backup: "pass" },
+      Row { destination: "island", preferred: :unreachable, backup: none },
+      Row { destination: "pass", preferred: :via("ridge"), backup: "pass" },
+      Row { destination: "ridge", preferred: :via("ridge"), backup: none },
+    ],
+  }
+}
+
+test "comments, spacing and line endings don't matter" {
+  line_end = each("\n", "\r\n", "\r", "\n\n \t\n", "  # Checked.\n", "#2\n  ", "\n# to a via b\n")
+  edited = sample_file().replace(" ", each(" ", "\t", "\u{a0} ")).replace("\n", line_end)
+  expect parse(each("", "\u{feff}") + edited.trim_end()) == parse(sample_file())
+}
+
+test "a site may be named after any word of the file" {
+  name = each("to", "by", "uplink", "via", "backup", "NO", "UNREACHABLE", "relay", "edition")
+  plan = Plan(valley.parse("site 0\nsite {name}\ngateway {name}\nlink 0 {name} 90%"))
+  expect parse(text(plan, "0badcafe", 0)).rows[1]
+    == Row { destination: name, preferred: :via(name), backup: none }
+}
+
+test "a line with a word too few or too many is malformed" {
+  var lines = sample_file()
+    .lines()
+    .filter(line => not line.starts_with("#") and line != "")
+    .map(line => line.words().map(word => Text(word)))
+  edit words = lines[each(0..lines.size)]
+  at = each(0..words.size)
+  if each(true, false) { _ = words.remove(at) } else { words.insert(at + 1, "extra") }
+  expect parse(lines.map(line => line.join(" ")).join("\n")) fails Malformed { .. }
+}
+
+test "a file with no heading or no table is malformed" {
+  expect parse(
+    each("", "relay a\nedition 0badcafe\n", "to internet by uplink NO SAFE BACKUP")
+  ) fails Malformed { .. }
+}

@@ -58,7 +58,7 @@ pub fn parse(line: Str) -> Statement? {
   }
 }
 
-fn is_line_break(c: Char) -> Bool { c is '\n'..='\r' | '\u{85}' | '\u{2028}' | '\u{2029}' }
+pub fn is_line_break(c: Char) -> Bool { c is '\n'..='\r' | '\u{85}' | '\u{2028}' | '\u{2029}' }
 
 // Within a line, only a # that stands alone starts a comment, so that "Ward #3" can be a name.
 fn words_before_comment(line: Str) -> List<Str> {
