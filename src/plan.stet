@@ -78,7 +78,7 @@ pub fn Plan.name(self, destination: Destination) -> Str {
 }
 
 // One line of a relay's table, without its destination.
-data Entry { hop: Hop, backup: Site? }
+pub data Entry { hop: Hop, backup: Site? }
 
 fn Plan.entries(self, relay: Site) -> List<Entry> {
   claim result.size == @destinations_from(relay).size
@@ -97,7 +97,7 @@ fn Plan.entries(self, relay: Site) -> List<Entry> {
 // so every file carries this code for volunteers to compare.
 pub fn Plan.edition(self) -> Text { hash_tables(@valley.sites, relay => @entries(relay)) }
 
-fn hash_tables(sites: [SiteDetails], entries_of: fn(Site) -> List<Entry>) -> Text {
+pub fn hash_tables(sites: [SiteDetails], entries_of: fn(Site) -> List<Entry>) -> Text {
   var hash = xxh.Xxh32()
   for relay, site in sites {
     hash.add("{site.name}\n")

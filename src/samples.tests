@@ -1,6 +1,10 @@
-// Small meshes for the tests of several modules.
+// Small meshes and plans for the tests of several modules.
 import random
+import ./edition { File }
 import ./mesh { Mesh, Quality }
+import ./plan { Plan }
+import ./settings_file
+import ./valley
 
 pub const site_count = 7
 
@@ -48,4 +52,17 @@ pub fn mesh_of(size: Size, links: [(Int, Int, Int)]) -> Mesh {
   var mesh = Mesh(size)
   for (a, b, quality) in links { mesh.link(a, b, quality) }
   mesh
+}
+
+// The statements are separated by semicolons. Each of `sites` gets a `site` line.
+pub fn plan_from(sites: Str, statements: Str) -> Plan {
+  declarations = sites.words().map(name => "site {name}\n").join("")
+  Plan(valley.parse(declarations + statements.replace(";", "\n")))
+}
+
+pub fn settings_of(plan: Plan) -> List<File> {
+  List.filled_by(plan.valley.sites.size, relay => File {
+    name: "{plan.valley.name(relay)}.conf",
+    text: settings_file.text(plan, plan.edition(), relay),
+  })
 }
