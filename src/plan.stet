@@ -80,6 +80,11 @@ pub fn Plan.name(self, destination: Destination) -> Str {
 // One line of a relay's table, without its destination.
 pub data Entry { hop: Hop, backup: Site? }
 
+pub fn Plan.entry(self, relay: Site, destination: Destination) -> Entry {
+  table = @to(destination)
+  Entry { hop: table.best.routes[relay].hop, backup: table.backups[relay] }
+}
+
 fn Plan.entries(self, relay: Site) -> List<Entry> {
   claim result.size == @destinations_from(relay).size
   claim every at, destination in @destinations_from(relay) {
@@ -87,10 +92,7 @@ fn Plan.entries(self, relay: Site) -> List<Entry> {
       and result[at].backup == @to(destination).backups[relay]
   }
 
-  @destinations_from(relay).map(destination => {
-    table = @to(destination)
-    Entry { hop: table.best.routes[relay].hop, backup: table.backups[relay] }
-  })
+  @destinations_from(relay).map(destination => @entry(relay, destination))
 }
 
 // Returns a short code for the whole set of tables. Tables from different sets can loop together,

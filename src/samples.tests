@@ -1,5 +1,6 @@
 // Small meshes and plans for the tests of several modules.
 import random
+import ./changeover { Changeover }
 import ./edition { File }
 import ./mesh { Mesh, Quality }
 import ./plan { Plan }
@@ -65,4 +66,8 @@ pub fn settings_of(plan: Plan) -> List<File> {
     name: "{plan.valley.name(relay)}.conf",
     text: settings_file.text(plan, plan.edition(), relay),
   })
+}
+
+pub fn changeover_between(earlier: Plan, plan: Plan) -> Changeover {
+  Changeover(plan, edition.parse(settings_of(earlier)))
 }

@@ -1,0 +1,71 @@
+// A new plan, beside the tables that the relays hold from an earlier edition.
+import ./edition { Edition }
+import ./mesh { Site }
+import ./plan { Destination, Entry, Plan }
+import ./statements { name_key }
+
+// An old table's rows for the new plan's destinations, with sites numbered as in the new plan. A
+// retired site has a number after the last, so no link leads to it.
+data OldTable { to_internet: Entry?, to_site: List<Entry?> }
+
+pub type Changeover {
+  pub readonly plan: Plan,
+  pub readonly retired: List<Text>,
+  old_tables: List<OldTable?>,
+}
+
+pub fn Changeover.new(take plan: Plan, earlier: Edition) -> Changeover {
+  keys = plan.valley.sites.map(site => name_key(site.name))
+  old_keys = earlier.sites.map(site => name_key(site.name))
+  old_numbers: List<Site?> = keys.map(key => old_keys.find(key))
+  new_numbers: List<Site> = old_keys.map(key => keys.find(key) else keys.size)
+
+  retired = earlier.sites
+    .map(site => site.name)
+    .filter(name => not keys.has(name_key(name)))
+    .sorted_by(name => name_key(name))
+  old_tables = old_numbers.map(number => old_table(earlier, try number, old_numbers, new_numbers))
+  Changeover { plan, retired, old_tables }
+}
+
+fn old_table(
+  earlier: Edition,
+  relay: Site,
+  old_numbers: [Site?],
+  new_numbers: [Site],
+) -> OldTable? {
+  OldTable {
+    to_internet: renumbered(earlier.entry(relay, :internet), new_numbers),
+    to_site: old_numbers.map(
+      site => renumbered(earlier.entry(relay, :site(try site)), new_numbers)
+    ),
+  }
+}
+
+fn renumbered(entry: Entry?, numbers: [Site]) -> Entry? {
+  Entry { hop, backup } = try entry
+  Entry {
+    hop: if hop is :via(next) { :via(numbers[next]) } else { hop },
+    backup: backup.map(next => numbers[next]),
+  }
+}
+
+pub fn Changeover.site_count(self) -> Size { @plan.valley.sites.size }
+
+pub fn Changeover.is_new(self, site: Site) -> Bool { @old_tables[site] is none }
+
+// Returns none if the relay's old table lacks this destination, or it has no old table.
+pub fn Changeover.old_entry(self, relay: Site, destination: Destination) -> Entry? {
+  table = try @old_tables[relay]
+  match destination {
+    :internet => table.to_internet
+    :site(site) => table.to_site[site]
+  }
+}
+
+// Every old table has a row for a retired site, and no new one does.
+pub fn Changeover.needs_visit(self, relay: Site) -> Bool {
+  not @retired.is_empty()
+    or @plan.destinations_from(relay)
+      .any(destination => @old_entry(relay, destination) != @plan.entry(relay, destination))
+}
