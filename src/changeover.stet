@@ -12,6 +12,7 @@ pub type Changeover {
   pub readonly plan: Plan,
   pub readonly retired: List<Text>,
   old_tables: List<OldTable?>,
+  links: List<List<Bool>>,
 }
 
 pub fn Changeover.new(take plan: Plan, earlier: Edition) -> Changeover {
@@ -25,7 +26,11 @@ pub fn Changeover.new(take plan: Plan, earlier: Edition) -> Changeover {
     .filter(name => not keys.has(name_key(name)))
     .sorted_by(name => name_key(name))
   old_tables = old_numbers.map(number => old_table(earlier, try number, old_numbers, new_numbers))
-  Changeover { plan, retired, old_tables }
+  links = List.filled_by(
+    keys.size,
+    a => List.filled_by(keys.size, b => plan.valley.mesh.are_linked(a, b)),
+  )
+  Changeover { plan, retired, old_tables, links }
 }
 
 fn old_table(
@@ -52,7 +57,14 @@ fn renumbered(entry: Entry?, numbers: [Site]) -> Entry? {
 
 pub fn Changeover.site_count(self) -> Size { @plan.valley.sites.size }
 
+pub fn Changeover.sites(self) -> List<Site> { List.filled_by(@site_count(), site => site) }
+
 pub fn Changeover.is_new(self, site: Site) -> Bool { @old_tables[site] is none }
+
+// This is asked at every hop, so it doesn't search the relay's neighbors as the mesh does.
+pub fn Changeover.are_linked(self, relay: Site, other: Site) -> Bool {
+  other < @links.size and @links[relay][other]
+}
 
 // Returns none if the relay's old table lacks this destination, or it has no old table.
 pub fn Changeover.old_entry(self, relay: Site, destination: Destination) -> Entry? {

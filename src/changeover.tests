@@ -6,9 +6,7 @@ fn from_line(sites: Str, statements: Str) -> Changeover {
   changeover_between(plan_from("a b c", line), plan_from(sites, statements))
 }
 
-fn Changeover.to_visit(self) -> List<Size> {
-  List.filled_by(@site_count(), site => Size(site)).filter(site => @needs_visit(site))
-}
+fn Changeover.to_visit(self) -> List<Site> { @sites().filter(site => @needs_visit(site)) }
 
 test "nobody walks to a relay whose table is the same" {
   expect from_line("a b c", line + each("", "; serves b Tal; note c Hello")).to_visit() == []
