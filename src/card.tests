@@ -92,3 +92,20 @@ test "any item fits the page, and loses nothing but spaces" (samples: List<Sampl
   expect lines.all(line => unicode.display_width(line) <= 72)
   expect lines.join("").replace(" ", "") == "T-" + item.replace(" ", "")
 }
+
+test "an earlier card is current if only the edition in its heading differs" {
+  plan = Plan(valley.parse("site a\ngateway a\nnote a See a.conf, edition 0badcafe"))
+  expect is_current(text(plan, each("0badcafe", plan.edition()), 0), plan, 0)
+
+  renoted = Plan(valley.parse("site a\ngateway a\nnote a See a.conf, edition {plan.edition()}"))
+  expect not is_current(text(plan, "0badcafe", 0), renoted, 0)
+}
+
+test "a card that's been cut short or changed isn't current" {
+  plan = Plan(valley.parse("site a\ngateway a"))
+  card = text(plan, "0badcafe", 0)
+  expect not is_current(card[..each(0..card.size)], plan, 0)
+  expect not is_current(card.replace("\n", "\r\n"), plan, 0)
+  expect not is_current(card.replace("0badcafe", "0badcafe (old)"), plan, 0)
+  expect not is_current(concat([card, [0xe9]]), plan, 0)
+}
