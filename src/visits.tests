@@ -1,5 +1,5 @@
 // Sites are numbered in order of their names, so a is 0 and b is 1.
-import ./samples { changeover_between, plan_from }
+import ./samples { changeover_between, plan_from, settings_of }
 
 const line = "link a b 90%; link b c 90%"
 
@@ -26,4 +26,49 @@ test "if no visit is safe, the rest are made together" {
   links = "link a d 100%; link b c 80%; link b d 20%"
   expect order_of("a b c d", "gateway d; link a c 30%; {links}", "gateway d; gateway c; {links}")
     == Visits { in_turn: [3, 0], together: [1, 2] }
+}
+
+fn folder_of(plan: Plan) -> OldFolder {
+  var cards = Map<Text, List<u8>>()
+  for relay, site in plan.valley.sites {
+    cards[site.name] = card.text(plan, plan.edition(), relay).into_bytes()
+  }
+
+  OldFolder { edition: edition.parse(settings_of(plan)), cards }
+}
+
+test "with no visits there are no numbered lines, and an empty list says none" {
+  plan = plan_from("a b c", "gateway a; {line}")
+  expect text(plan, folder_of(plan)) == """
+    Visits from edition {plan.edition()} to {plan.edition()}:
+    No visit needed: a, b, c
+    Retired: none
+    Cards to reprint: none
+
+    """
+}
+
+test "a card is reprinted if it's missing or says something else, even with no visit" {
+  var folder = folder_of(plan_from("a b c", "gateway a; {line}"))
+  _ = folder.cards.swap_remove("a")
+  expect text(plan_from("a b c", "gateway a; {line}; note c Hello"), folder).lines()[1..]
+    == ["No visit needed: a, b, c", "Retired: none", "Cards to reprint: a, c"]
+}
+
+test "names are spelled as in the valley, and in their usual order" {
+  folder = folder_of(plan_from("a b c Old", "gateway a; {line}"))
+  expect text(plan_from("a B c", "gateway a; {line}"), folder).lines()[1..] == [
+    "1. a",
+    "2. B",
+    "3. c",
+    "No visit needed: none",
+    "Retired: Old",
+    "Cards to reprint: a, B, c",
+  ]
+}
+
+test "a new site is marked in its own step, and in the last one" {
+  change = changeover_between(plan_from("b", "gateway b"), plan_from("a b c", "gateway b"))
+  expect steps(change, Visits { in_turn: [0], together: [1, 2] })
+    == ["a (new)", "At the same time: b, c (new)"]
 }
