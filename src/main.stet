@@ -4,22 +4,28 @@ import file_trees
 import io
 import system
 import ./card
+import ./edition { File, NotWhole }
 import ./plan { Plan }
 import ./settings_file
 import ./summary
 import ./valley { Invalid }
+import ./visits { OldFolder }
 
 // Writes a forwarding table and a repair card for each of a valley's radio relays.
 data Options {
-  valley: cli.File,  // the file that describes the sites, links, gateways and villages
-  folder: cli.File,  // a new folder for the settings and the cards
-  strict: Bool,      // list fewer backups, so that none can loop even if many things fail at once
+  valley: cli.File,    // the file that describes the sites, links, gateways and villages
+  folder: cli.File,    // a new folder for the settings and the cards
+  strict: Bool,        // list fewer backups, so that none can loop even if many things fail at once
+  earlier: cli.File?,  // the folder that the relays were last set up from, to plan the visits
 }
 
-Options is cli.Cli { valley as "VALLEY", folder as "FOLDER" }
+Options is cli.Cli {
+  valley as "VALLEY", folder as "FOLDER", earlier as "--from OLD"
+}
 
 table Exit       | code: u8 {
   invalid_valley | 1
+  invalid_old    | 1
   cannot_read    | 2
   cannot_write   | 3
 }
@@ -27,6 +33,9 @@ table Exit       | code: u8 {
 // Files are only written as one whole folder, which is synced and never replaces another's files.
 claim never uses files except [
   io.read_text,
+  io.read,
+  io.list_names,
+  io.is_within,
   file_trees.save_tree_with,
   file_trees.TreeWriter.add_file,
 ]
@@ -43,7 +52,7 @@ claim before Plan.new(_, caution) {
 }
 
 // The folder appears whole or not at all, and never replaces one that has files in it.
-fn save(plan: Plan, edition: Str, folder: Path) {
+fn save(plan: Plan, edition: Str, itinerary: Text?, folder: Path) {
   proved require edition == plan.edition()
 
   // Every file comes from this one plan, and carries its edition.
@@ -64,7 +73,34 @@ fn save(plan: Plan, edition: Str, folder: Path) {
       )
       tree.add_file("cards/{site.name}.txt", fill: add => add(card.text(plan, edition, relay)))
     }
+
+    if itinerary is some(text) { tree.add_file("visits.txt", fill: add => add(text)) }
   })
+}
+
+fn read_old(folder: Path) -> OldFolder {
+  // A folder that can be read but has no settings is just not a whole edition.
+  names = if io.list_names(folder).has("settings") {
+    io.list_names("{folder}/settings")
+  } else {
+    []
+  }
+
+  // Bytes that aren't UTF-8 do no harm in a comment, and make any other line malformed.
+  files = names
+    .filter(name => name.ends_with(edition.extension))
+    .map(name => File { name, text: io.read("{folder}/settings/{name}").utf8_lossy() })
+
+  var found = OldFolder { edition: edition.parse(files), cards: Map() }
+  for site in found.edition.sites {
+    if read_card(folder, site.name) is some(contents) { found.cards[site.name] = contents }
+  }
+
+  found
+}
+
+fn read_card(folder: Path, site: Str) -> List<u8>? {
+  io.read("{folder}/cards/{site}.txt") catch io.Error { reason: :missing, .. } { none }
 }
 
 fn report(exit: Exit, message: Str) -> u8 {
@@ -85,12 +121,35 @@ fn main() -> u8 {
   file = options.valley.path()
   text = io.read_text(file) catch e { return report(:cannot_read, "{e}") }
   described = valley.parse(text) catch e { return report_mistakes(file.display(), e) }
+  folder = options.folder.path()
+  var earlier: OldFolder? = none
+  if options.earlier?.path() is some(source) {
+    earlier = read_old(source) catch e {
+      return match e {
+        io.Error(reason) => report(:cannot_read, "{reason}")
+        NotWhole(problem) =>
+          report(:invalid_old, "{source.display()} isn't one whole edition: {problem.message}")
+      }
+    }
+
+    is_inside = io.is_within(folder, source) catch e {
+      return report(:cannot_write, "can't create the folder: {e}")
+    }
+
+    if is_inside {
+      return report(
+        :cannot_write,
+        "choose a folder outside {source.display()}, which is never altered",
+      )
+    }
+  }
+
   plan = Plan(described, if options.strict { :any_faults } else { :one_fault })
   for warning in summary.warnings(plan) { io.print_error("relays: warning: {warning}") }
 
   edition = plan.edition()
-  folder = options.folder.path()
-  save(plan, edition, folder) catch e {
+  itinerary = earlier.map(found => visits.text(plan, found))
+  save(plan, edition, itinerary, folder) catch e {
     if e.code == "exists" {
       return report(:cannot_write, "{folder.display()} already exists, so choose a new name")
     }
@@ -101,5 +160,6 @@ fn main() -> u8 {
   sites = plan.valley.sites.size.with_noun("site", "sites")
   Console.print("Wrote the settings and repair cards for {sites}, edition {edition}.")
   Console.print(summary.coverage(plan))
+  if itinerary is some(lines) { Console.print(lines.trim_suffix("\n")) }
   0
 }

@@ -1,6 +1,7 @@
 // These tests run the real main on a simulated machine.
 import server/scenarios {
-  CommandResult, check_all_or_nothing, check_concurrent, read_file, run_command, write_file,
+  CommandResult, check_all_or_nothing, check_concurrent, read_file, remove_file, run_command,
+  write_file,
 }
 
 const pair = "site a\nsite b\ngateway a\nlink a b 90%\nserves b Tal\n"
@@ -138,4 +139,107 @@ test "wards that are written with a spaced # aren't taken for one village" with 
     expect run.stderr.lines().map(line => line.first_bytes(16))
       == ["relays: wards:6:", "relays: wards:7:", "relays: wards:8:"]
   })
+}
+
+const grown_pair = pair + "site c\nlink b c 90%\n"
+
+// The folder old has the settings and cards of `pair`.
+fn with_old(scene: fn()) {
+  with_tool(() => {
+    write_file("grown", grown_pair)
+    expect run_command("pair old").exit_code == 0
+    scene()
+  })
+}
+
+fn text_of(path: Str) -> Text { read_file(path) else panic("{path} is missing") }
+
+fn expect_refusal(arguments: Str, exit_code: Int, message: Str) {
+  expect run_command(arguments) == CommandResult { exit_code, stderr: "relays: {message}\n" }
+  expect read_file("out/visits.txt") is none and read_file("out/settings/a.conf") is none
+}
+
+test "--from adds the visits, and changes nothing else" with scenarios {
+  with_old(() => {
+    plain = run_command("grown plain")
+    run = run_command("--from old grown out")
+    expect run == CommandResult { stdout: plain.stdout + text_of("out/visits.txt") }
+    expect text_of("out/visits.txt").lines()[1..4] == ["1. a", "2. b", "3. c (new)"]
+    expect read_file("plain/visits.txt") is none
+    for name in ["a", "b", "c"] {
+      expect text_of("out/settings/{name}.conf") == text_of("plain/settings/{name}.conf")
+      expect text_of("out/cards/{name}.txt") == text_of("plain/cards/{name}.txt")
+    }
+  })
+}
+
+test "a folder that has visits can be the next OLD" with scenarios {
+  with_old(() => {
+    expect run_command("--from old grown second").exit_code == 0
+    expect run_command("--from second grown out").exit_code == 0
+    expect text_of("out/visits.txt").lines()[1..]
+      == ["No visit needed: a, b, c", "Retired: none", "Cards to reprint: none"]
+  })
+}
+
+test "stray files and a comment that isn't UTF-8 don't matter, and a lost card is reprinted"
+    with scenarios {
+  with_old(() => {
+    write_file("old/settings/a.conf.bak", "rubbish")
+    write_file("old/settings/a.conf", concat([text_of("old/settings/a.conf"), "# caf", [0xe9]]))
+    remove_file("old/cards/b.txt")
+    expect run_command("--from old pair out").stdout
+      .ends_with("No visit needed: a, b\nRetired: none\nCards to reprint: b\n")
+  })
+}
+
+test "an OLD that can't be read writes nothing" with scenarios {
+  with_old(() => {
+    expect_refusal("--from x grown out", 2, "\"x\": no such file or folder")
+    expect_refusal("--from pair grown out", 2, "\"pair\": it isn't a folder")
+  })
+}
+
+test "an OLD that isn't one whole edition writes nothing" with scenarios {
+  with_old(() => {
+    expect_refusal(
+      "--from old/cards grown out",
+      1,
+      "old/cards isn't one whole edition: it has no .conf files in settings/",
+    )
+
+    write_file("old/settings/b.conf", [0xe9, '\n'])
+    expect_refusal(
+      "--from old grown out",
+      1,
+      "old isn't one whole edition: b.conf: expected its relay, its edition and then its table",
+    )
+
+    remove_file("old/settings/b.conf")
+    expect_refusal(
+      "--from old grown out",
+      1,
+      "old isn't one whole edition: a table names b, but b.conf is missing",
+    )
+  })
+}
+
+test "nothing is written inside OLD" with scenarios {
+  with_old(() => {
+    folder = each("old", "old/out", "./old/cards/../settings/out")
+    expect_refusal(
+      "--from old grown {folder}",
+      3,
+      "choose a folder outside old, which is never altered",
+    )
+    expect read_file("{folder}/visits.txt") is none
+  })
+}
+
+test "whatever fails, the folder is absent or has its visits too" with scenarios {
+  with_old(() => check_all_or_nothing("--from old grown out"))
+}
+
+test "two runs from one OLD at once act as if one ran after the other" with scenarios {
+  with_old(() => check_concurrent("--from old grown out", "--from old other out", busy: ["busy"]))
 }
