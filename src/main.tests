@@ -243,3 +243,214 @@ test "whatever fails, the folder is absent or has its visits too" with scenarios
 test "two runs from one OLD at once act as if one ran after the other" with scenarios {
   with_old(() => check_concurrent("--from old grown out", "--from old other out", busy: ["busy"]))
 }
+
+const example: Str = embed "../examples/valley.txt"
+
+// Each site serves one village. The other statements are separated by semicolons.
+fn valley_file(sites: Str, statements: Str) -> Text {
+  sites.words().map(site => "site {site}\nserves {site} {site} village\n").join("")
+    + statements.replace(";", "\n")
+}
+
+fn expect_visits(earlier: Str, now: Str, printed: Str) {
+  with_tool(() => {
+    write_file("earlier", earlier)
+    write_file("now", now)
+    expect run_command("earlier old").exit_code == 0
+    expect run_command("--from old now out") == CommandResult { stdout: printed + "\n" }
+  })
+}
+
+test "a second gateway needs visits to some of the relays" with scenarios {
+  expect_visits(example, example + "gateway clinic", """
+    Wrote the settings and repair cards for 7 sites, edition a8656115.
+    Routes: 26 with a backup, 23 with no safe backup, 0 unreachable.
+    Visits from edition 985872e5 to a8656115:
+    1. clinic
+    2. dam
+    3. pass
+    4. ridge
+    5. school
+    No visit needed: bazaar, gompa
+    Retired: none
+    Cards to reprint: bazaar, clinic, dam, pass, ridge, school
+    """)
+}
+
+test "a retired site is down from the start" with scenarios {
+  kept = "gateway dam; link bazaar gompa 20%; link dam gompa 80%"
+  expect_visits(
+    valley_file("bazaar clinic dam gompa", "{kept}; link bazaar clinic 50%; link clinic dam 90%"),
+    valley_file("bazaar dam gompa", kept),
+    """
+      Wrote the settings and repair cards for 3 sites, edition 4f395beb.
+      Routes: 0 with a backup, 9 with no safe backup, 0 unreachable.
+      Visits from edition 77867b56 to 4f395beb:
+      1. bazaar
+      2. gompa
+      3. dam
+      No visit needed: none
+      Retired: clinic
+      Cards to reprint: bazaar, dam, gompa
+      """,
+  )
+}
+
+test "a new site is visited before the relays that will depend on it" with scenarios {
+  kept = """
+    gateway bazaar; link bazaar dam 30%; link bazaar gompa 50%
+    link clinic dam 20%
+    """
+  expect_visits(
+    valley_file("bazaar clinic dam gompa", kept),
+    valley_file(
+      "bazaar clinic dam gompa mill",
+      "{kept}; link clinic mill 100%; link gompa mill 70%",
+    ),
+    """
+      Wrote the settings and repair cards for 5 sites, edition 732ff844.
+      Routes: 12 with a backup, 13 with no safe backup, 0 unreachable.
+      Visits from edition 6473ba4d to 732ff844:
+      1. clinic
+      2. dam
+      3. mill (new)
+      4. gompa
+      5. bazaar
+      No visit needed: none
+      Retired: none
+      Cards to reprint: bazaar, clinic, dam, gompa, mill
+      """,
+  )
+}
+
+test "a new gateway waits until its replies can get back" with scenarios {
+  kept = """
+    gateway bazaar; link bazaar clinic 90%; link clinic dam 90%
+    link clinic gompa 100%; link clinic pass 100%; link dam gompa 50%
+    link dam pass 50%; link gompa pass 20%
+    """
+  expect_visits(
+    valley_file("bazaar clinic dam gompa pass", "{kept}; link bazaar dam 20%"),
+    valley_file(
+      "bazaar bridge clinic dam gompa pass",
+      "{kept}; gateway clinic; link bazaar dam 50%; link bazaar bridge 40%; link bridge pass 70%",
+    ),
+    """
+      Wrote the settings and repair cards for 6 sites, edition 4defee00.
+      Routes: 30 with a backup, 6 with no safe backup, 0 unreachable.
+      Visits from edition 16d66ddd to 4defee00:
+      1. bazaar
+      2. bridge (new)
+      3. dam
+      4. gompa
+      5. pass
+      6. clinic
+      No visit needed: none
+      Retired: none
+      Cards to reprint: bazaar, bridge, clinic, dam, gompa, pass
+      """,
+  )
+}
+
+test "relays that can't go one at a time go together" with scenarios {
+  kept = """
+    gateway gompa; link bazaar gompa 100%; link clinic dam 80%
+    link clinic gompa 20%
+    """
+  expect_visits(
+    valley_file("bazaar clinic dam gompa", "{kept}; link bazaar dam 30%"),
+    valley_file("bazaar clinic dam gompa", "{kept}; gateway dam"),
+    """
+      Wrote the settings and repair cards for 4 sites, edition 2a828c89.
+      Routes: 2 with a backup, 14 with no safe backup, 0 unreachable.
+      Visits from edition 96fd8f08 to 2a828c89:
+      1. gompa
+      2. bazaar
+      3. At the same time: clinic, dam
+      No visit needed: none
+      Retired: none
+      Cards to reprint: bazaar, clinic, dam, gompa
+      """,
+  )
+}
+
+test "a change that leaves the tables alone only needs new cards" with scenarios {
+  expect_visits(
+    example,
+    example.replace("95%", "94%").replace("Gompa Gaun", "Gompa Gaun, Lete"),
+    """
+      Wrote the settings and repair cards for 7 sites, edition 985872e5.
+      Routes: 24 with a backup, 25 with no safe backup, 0 unreachable.
+      Visits from edition 985872e5 to 985872e5:
+      No visit needed: bazaar, clinic, dam, gompa, pass, ridge, school
+      Retired: none
+      Cards to reprint: bazaar, dam, gompa, pass, ridge
+      """,
+  )
+}
+
+// A file as it was written before there was a --from.
+fn write_old_settings(relay: Str, label: Str, rows: [Str]) {
+  write_file(
+    "old/settings/{relay}.conf",
+    """
+      # Use a backup only while this relay's own link to the preferred neighbor (or its uplink) is down.
+      # Never use it for a fault further on, or traffic may loop. With no safe backup, drop the traffic.
+      # Every relay needs the same edition, or traffic may loop.
+      relay {relay}
+      edition {label}
+
+      {rows.join("\n")}
+
+      """,
+  )
+}
+
+test "an edited table is refused, and so is one from another edition" with scenarios {
+  with_tool(() => {
+    write_file(
+      "now",
+      valley_file("bazaar clinic dam", "gateway bazaar; link bazaar dam 80%; link clinic dam 30%"),
+    )
+    write_old_settings("bazaar", "92f8ed2f", [
+      "to internet  by uplink   NO SAFE BACKUP",
+      "to clinic    via clinic  NO SAFE BACKUP",
+      "to dam       via dam     NO SAFE BACKUP",
+    ])
+    write_old_settings("dam", "92f8ed2f", [
+      "to internet  via bazaar  NO SAFE BACKUP",
+      "to bazaar    via bazaar  NO SAFE BACKUP",
+      "to clinic    via bazaar  backup clinic",
+    ])
+
+    write_old_settings("clinic", "92f8ed2f", [
+      "to internet  via dam     backup bazaar",
+      "to bazaar    via bazaar  backup dam",
+      "to dam       via bazaar  backup dam",
+    ])
+    expect_refusal(
+      "--from old now out",
+      1,
+      "old isn't one whole edition: a table was edited, so they don't add up to 92f8ed2f",
+    )
+
+    write_old_settings("clinic", "d62f4e77", [
+      "to internet  via dam  NO SAFE BACKUP",
+      "to bazaar    via dam  NO SAFE BACKUP",
+      "to dam       via dam  NO SAFE BACKUP",
+    ])
+    expect_refusal(
+      "--from old now out",
+      1,
+      "old isn't one whole edition: bazaar has edition 92f8ed2f, but clinic has d62f4e77",
+    )
+
+    write_old_settings("clinic", "92f8ed2f", [
+      "to internet  via bazaar  backup dam",
+      "to bazaar    via bazaar  backup dam",
+      "to dam       via bazaar  backup dam",
+    ])
+    expect run_command("--from old now out").stdout
+      .contains("Visits from edition 92f8ed2f to d62f4e77")
+  })
+}
