@@ -17,11 +17,13 @@ This prints:
 
 The folder has to be new or empty, so old and new settings are never mixed. Every file in it has the
 same *edition*, a code that's worked out from all the relays' tables. Two different sets of tables have
-about one chance in four billion of sharing one. **Give all the relays the same edition,** since tables
-from different editions can loop together.
+about one chance in four billion of sharing one. **Tables from different editions can loop together,**
+so [plan the visits](#plan-the-visits-after-a-change) when you change edition, and keep the folder for
+next time.
 
-The exit code is 1 for mistakes in the valley's file, which are listed with their lines, 2 for a wrong
-command line or a file that can't be read, and 3 if the folder can't be written.
+The exit code is 1 for mistakes in the valley's file, which are listed with their lines, or an OLD that
+isn't one whole edition. It's 2 for a wrong command line or a file that can't be read, and 3 if the
+folder can't be written.
 
 ## Describe a valley
 
@@ -77,11 +79,48 @@ This is from cards/ridge.txt:
 A village has service if, for one of its sites, the tables carry traffic to a gateway and the replies
 back. So a village can be on a card even though radio links still lead to it.
 
+## Plan the visits after a change
+
+Give `--from OLD`, where OLD is the folder that the relays were last set up from. Say that clinic gets
+an uplink, so changed.txt is the example with the line `gateway clinic` added:
+
+    tmp/relays --from tmp/january changed.txt tmp/february
+
+The new folder has the same settings and cards as usual, and also **visits.txt**, which is printed too:
+
+    Visits from edition 985872e5 to a8656115:
+    1. clinic
+    2. dam
+    3. pass
+    4. ridge
+    5. school
+    No visit needed: bazaar, gompa
+    Retired: none
+    Cards to reprint: bazaar, clinic, dam, pass, ridge, school
+
+A relay is visited if its destinations, hops or backups have changed. **One that needs no visit keeps its
+old edition's label,** though its table is the new edition's too. So labels on relays and cards may
+differ, and the next run's OLD is still the newest folder, once all its visits are made. A site that OLD
+lacks is marked `(new)`, and one that only OLD has is retired. A card is reprinted if its site is visited,
+or if OLD's card is missing or differs in more than its edition.
+
+**Make the visits in the listed order.** Each is the first by name that breaks no working route, starts
+no loop and cuts off no village. If no single visit is safe, the last step lists all the remaining relays
+after `At the same time:`. Traffic may loop or be lost until all of those are done.
+
+**The order assumes no further fault during the visits.** It also takes the valley to be as its file
+describes from the start: any other site, link or uplink is already down, and a new site is dark until
+its visit. `--strict` governs only the new tables.
+
+OLD's settings have to be one whole edition, as it was written. If a file is missing, malformed, edited
+or from another edition, nothing is written. Comments, spacing, line endings and files that don't end in
+`.conf` don't matter. OLD is never altered, so the new folder can't be inside it.
+
 ## What's proved, and what's tested
 
 The proofs cover every valley, from the point where its file has been read. They're about runs that
-finish, and don't show that a run can't crash. They assume that all relays have the same edition, and
-use their backups only as described above.
+finish, and don't show that a run can't crash. They assume that relays use their backups only as
+described above and, except for the visits, that every relay's table is the one in the same edition.
 
 **The tables**
 

@@ -95,8 +95,9 @@ fn Plan.entries(self, relay: Site) -> List<Entry> {
   @destinations_from(relay).map(destination => @entry(relay, destination))
 }
 
-// Returns a short code for the whole set of tables. Tables from different sets can loop together,
-// so every file carries this code for volunteers to compare.
+// Returns a short code for the whole set of tables. Every file carries it, so that a later run can
+// check that a folder is one whole set. Changing how it's worked out would make old folders
+// invalid.
 pub fn Plan.edition(self) -> Text { hash_tables(@valley.sites, relay => @entries(relay)) }
 
 pub fn hash_tables(sites: [SiteDetails], entries_of: fn(Site) -> List<Entry>) -> Text {

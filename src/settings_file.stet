@@ -15,7 +15,8 @@ pub data Malformed { message: Text }
 const instructions = """
   # Use a backup only while this relay's own link to the preferred neighbor (or its uplink) is down.
   # Never use it for a fault further on, or traffic may loop. With no safe backup, drop the traffic.
-  # Every relay needs the same edition, or traffic may loop.
+  # Tables from different editions can loop, so change them in the order of visits.txt (see --from).
+  # A relay that needs no visit keeps its older edition's label, since its table is the same.
   """
 
 pub fn text(plan: Plan, edition: Str, relay: Site) -> Text {
