@@ -14,8 +14,45 @@ pub type Changeover {
   old_tables: List<OldTable?>,
   links: List<List<Bool>>,
 }
+  claim @old_tables.size == @plan.valley.sites.size and @links.size == @plan.valley.sites.size
+  claim every a, row in @links {
+    row.size == @links.size
+      and every b, is_linked in row { is_linked == @plan.valley.mesh.are_linked(a, b) }
+  }
+
+pub spec fn has_old_table(change: Changeover, relay: Site) -> Bool {
+  relay < change.old_tables.size and change.old_tables[relay] is not none
+}
+
+// The relay's row in OLD for one of the new plan's destinations.
+pub spec fn old_row(change: Changeover, relay: Site, to: Destination) -> Entry? {
+  if relay >= change.old_tables.size { return none }
+  table = change.old_tables[relay] else return none
+  :site(site) = to else return table.to_internet
+  if site < change.old_tables.size and site < table.to_site.size {
+    table.to_site[site]
+  } else {
+    none
+  }
+}
+
+pub spec fn new_row(plan: Plan, relay: Site, to: Destination) -> Entry? {
+  if to is :site(site) and site >= plan.to_site.size { return none }
+  table = if to is :site(site) { plan.to_site[site] } else { plan.to_internet }
+  route = table.best.routes.get(relay) else return none
+  Entry { hop: route.hop, backup: table.backups[relay] }
+}
+
+// The relay's destinations, hops or backups aren't those in OLD.
+pub spec fn table_differs(change: Changeover, relay: Site) -> Bool {
+  change.retired.size > 0 or any to: Destination {
+    to != :site(relay) and old_row(change, relay, to) != new_row(change.plan, relay, to)
+  }
+}
 
 pub fn Changeover.new(take plan: Plan, earlier: Edition) -> Changeover {
+  claim result.plan == old plan
+
   keys = plan.valley.sites.map(site => name_key(site.name))
   old_keys = earlier.sites.map(site => name_key(site.name))
   old_numbers: List<Site?> = keys.map(key => old_keys.find(key))
@@ -57,17 +94,30 @@ fn renumbered(entry: Entry?, numbers: [Site]) -> Entry? {
 
 pub fn Changeover.site_count(self) -> Size { @plan.valley.sites.size }
 
-pub fn Changeover.sites(self) -> List<Site> { List.filled_by(@site_count(), site => site) }
+pub fn Changeover.sites(self) -> List<Site> {
+  claim result.size == @plan.valley.sites.size and every at, site in result { site == at }
 
-pub fn Changeover.is_new(self, site: Site) -> Bool { @old_tables[site] is none }
+  List.filled_by(@site_count(), site => site)
+}
+
+pub fn Changeover.is_new(self, site: Site) -> Bool {
+  claim result == not has_old_table(self, site)
+
+  @old_tables[site] is none
+}
 
 // This is asked at every hop, so it doesn't search the relay's neighbors as the mesh does.
 pub fn Changeover.are_linked(self, relay: Site, other: Site) -> Bool {
+  claim result == @plan.valley.mesh.are_linked(relay, other)
+
   other < @links.size and @links[relay][other]
 }
 
 // Returns none if the relay's old table lacks this destination, or it has no old table.
 pub fn Changeover.old_entry(self, relay: Site, destination: Destination) -> Entry? {
+  require if destination is :site(site) { site < @site_count() }
+  claim result == old_row(self, relay, destination)
+
   table = try @old_tables[relay]
   match destination {
     :internet => table.to_internet
@@ -77,6 +127,9 @@ pub fn Changeover.old_entry(self, relay: Site, destination: Destination) -> Entr
 
 // Every old table has a row for a retired site, and no new one does.
 pub fn Changeover.needs_visit(self, relay: Site) -> Bool {
+  require relay < @site_count()
+  claim result == table_differs(self, relay)
+
   not @retired.is_empty()
     or @plan.destinations_from(relay)
       .any(destination => @old_entry(relay, destination) != @plan.entry(relay, destination))

@@ -1,14 +1,97 @@
 // Where traffic goes between visits, while the editions are mixed, and whether a visit is safe.
 // `visited` says for each relay whether it has been given its new table.
-import ./changeover { Changeover }
+import ./changeover { Changeover, has_old_table, new_row, old_row }
 import ./mesh { Site }
 import ./plan { Destination, Entry }
+
+part proofs/mixed
 
 // What one relay does with traffic for one destination.
 type Move = deliver | drop | forward(Site)
 
 // `delivered` holds the relay at which the traffic arrived.
 type Fate = delivered(Site) | dropped | loops
+
+spec fn is_lit(change: Changeover, visited: [Bool], site: Site) -> Bool {
+  has_old_table(change, site) or (site < visited.size and visited[site])
+}
+
+spec fn is_up(change: Changeover, visited: [Bool], relay: Site, next: Site) -> Bool {
+  change.plan.valley.mesh.are_linked(relay, next) and is_lit(change, visited, next)
+}
+
+// A relay follows the table that it holds, over the links and uplinks that the valley has now.
+spec fn move_of(change: Changeover, visited: [Bool], to: Destination, relay: Site) -> Move {
+  if relay >= change.plan.valley.sites.size or not is_lit(change, visited, relay) { return :drop }
+  if to == :site(relay) { return :deliver }
+  is_visited = relay < visited.size and visited[relay]
+  held = if is_visited { new_row(change.plan, relay, to) } else { old_row(change, relay, to) }
+  row = held else return :drop
+  if row.hop is :unreachable { return :drop }
+  if row.hop is :arrived and to is :internet and change.plan.valley.gateways.has(relay) {
+    return :deliver
+  }
+
+  if row.hop is :via(next) and is_up(change, visited, relay, next) { return :forward(next) }
+  if row.backup is some(next) and is_up(change, visited, relay, next) { return :forward(next) }
+  :drop
+}
+
+// Traffic that's still moving after this many hops counts as looping.
+spec fn fate_within(
+  change: Changeover,
+  visited: [Bool],
+  to: Destination,
+  start: Site,
+  hops: Int,
+) -> Fate {
+  if hops <= 0 { return :loops }
+  match move_of(change, visited, to, start) {
+    :deliver => :delivered(start)
+    :drop => :dropped
+    :forward(next) => fate_within(change, visited, to, next, hops - 1)
+  }
+}
+
+// `more_hops_change_nothing` shows that one hop for each relay is enough.
+spec fn fate_of(change: Changeover, visited: [Bool], to: Destination, start: Site) -> Fate {
+  fate_within(change, visited, to, start, change.plan.valley.sites.size)
+}
+
+spec fn is_online(change: Changeover, visited: [Bool], site: Site) -> Bool {
+  fate_of(change, visited, :internet, site) is :delivered(gateway)
+    and fate_of(change, visited, :site(site), gateway) is :delivered(_)
+}
+
+spec fn does_no_harm(before: Fate, after: Fate) -> Bool {
+  (if before is :delivered(_) { after is :delivered(_) })
+    and if after is :loops { before is :loops }
+}
+
+spec fn harms_no_route(change: Changeover, before: [Bool], after: [Bool], to: Destination) -> Bool {
+  every start: Site {
+    if start < change.plan.valley.sites.size {
+      does_no_harm(fate_of(change, before, to, start), fate_of(change, after, to, start))
+    }
+  }
+}
+
+spec fn harms_no_village(change: Changeover, before: [Bool], after: [Bool]) -> Bool {
+  every village in change.plan.valley.villages {
+    if village.sites.any(site => is_online(change, before, site)) {
+      village.sites.any(site => is_online(change, after, site))
+    }
+  }
+}
+
+// Of all the routes, none stops delivering or starts to loop, and no village loses service.
+pub spec fn is_safe_step(change: Changeover, before: [Bool], after: [Bool]) -> Bool {
+  harms_no_route(change, before, after, :internet)
+    and every site: Site {
+      if site < change.plan.valley.sites.size { harms_no_route(change, before, after, :site(site)) }
+    }
+    and harms_no_village(change, before, after)
+}
 
 fn is_dark(change: Changeover, visited: [Bool], site: Site) -> Bool {
   change.is_new(site) and not visited[site]
@@ -19,6 +102,10 @@ fn can_reach(change: Changeover, visited: [Bool], relay: Site, next: Site) -> Bo
 }
 
 fn next_move(change: Changeover, visited: [Bool], to: Destination, relay: Site) -> Move {
+  proved require relay < change.site_count()
+  claim result == move_of(change, visited, to, relay)
+  claim if result is :forward(next) { next < change.site_count() }
+
   if is_dark(change, visited, relay) { return :drop }
   if to == :site(relay) { return :deliver }
   held: Entry? = if visited[relay] {
@@ -43,8 +130,16 @@ fn next_move(change: Changeover, visited: [Bool], to: Destination, relay: Site) 
 
 // Traffic that has made as many hops as there are relays has visited one of them twice.
 fn trace(change: Changeover, visited: [Bool], to: Destination, start: Site) -> Fate {
+  proved require start < change.site_count()
+  claim result == fate_of(change, visited, to, start)
+  claim if result is :delivered(last) { last < change.site_count() }
+
   var at = start
-  for _ in 0..change.site_count() {
+  for hops in 0..change.site_count() {
+    invariant at < change.site_count()
+    invariant fate_of(change, visited, to, start)
+      == fate_within(change, visited, to, at, change.site_count() - hops)
+
     match next_move(change, visited, to, at) {
       :deliver => return :delivered(at)
       :drop => return :dropped
@@ -57,6 +152,9 @@ fn trace(change: Changeover, visited: [Bool], to: Destination, start: Site) -> F
 
 // The site's traffic gets to a gateway, and that gateway's replies get back to it.
 fn has_service(change: Changeover, visited: [Bool], site: Site) -> Bool {
+  proved require site < change.site_count()
+  claim result == is_online(change, visited, site)
+
   trace(change, visited, :internet, site) is :delivered(gateway)
     and trace(change, visited, :site(site), gateway) is :delivered(_)
 }
@@ -67,8 +165,10 @@ table is_worse(before: Fate, after: Fate) -> Bool {
   _             | _                  => false
 }
 
-// No route stops delivering or starts to loop, and no village loses service.
 pub fn is_safe_visit(change: Changeover, visited: [Bool], relay: Site) -> Bool {
+  require visited.size == change.site_count(), relay < visited.size
+  claim result == is_safe_step(change, visited, visited.with_item_at(relay, true))
+
   var after = copy visited
   after[relay] = true
 
@@ -78,9 +178,21 @@ pub fn is_safe_visit(change: Changeover, visited: [Bool], relay: Site) -> Bool {
     affected += change.plan.valley.mesh.neighbors[relay].map(neighbor => neighbor.site)
   }
 
-  keeps_routes(change, visited, after, :internet, affected)
-    and change.sites().all(site => keeps_routes(change, visited, after, :site(site), affected))
-    and keeps_villages(change, visited, after)
+  prove every site in affected { site < change.site_count() }
+  prove every to: Destination { moves_only_change_at(change, visited, after, to, affected) } by {
+    a_visit_is_local(change, visited, after, to, relay, affected)
+  }
+
+  if not keeps_routes(change, visited, after, :internet, affected) { return false }
+  for site in 0..change.site_count() {
+    invariant every done: Site {
+      if done < site { harms_no_route(change, visited, after, :site(done)) }
+    }
+
+    if not keeps_routes(change, visited, after, :site(site), affected) { return false }
+  }
+
+  keeps_villages(change, visited, after)
 }
 
 // Traffic shares the fate of the first relay on its way whose move has changed. So only the routes
@@ -92,6 +204,11 @@ fn keeps_routes(
   to: Destination,
   affected: [Site],
 ) -> Bool {
+  proved require every relay in affected { relay < change.site_count() }
+  proved require moves_only_change_at(change, before, after, to, affected)
+  claim result == harms_no_route(change, before, after, to)
+
+  proof changed_moves_decide(change, before, after, to)
   affected.all(relay => {
     next_move(change, before, to, relay) == next_move(change, after, to, relay)
       or not is_worse(trace(change, before, to, relay), trace(change, after, to, relay))
@@ -100,6 +217,8 @@ fn keeps_routes(
 
 // Every route may still deliver, but to another gateway, whose replies don't get back.
 fn keeps_villages(change: Changeover, before: [Bool], after: [Bool]) -> Bool {
+  claim result == harms_no_village(change, before, after)
+
   is_served = List.filled_by(change.site_count(), site => has_service(change, after, site))
   change.plan.valley.villages.all(village => {
     village.sites.any(site => is_served[site])
