@@ -1,9 +1,9 @@
 // The order in which volunteers bring the relays to a new edition.
 import ./card
-import ./changeover { Changeover }
+import ./changeover { Changeover, table_differs }
 import ./edition { Edition }
 import ./mesh { Site }
-import ./mixed { is_safe_visit }
+import ./mixed { is_safe_step, is_safe_visit }
 import ./plan { Plan }
 
 // What the relays were last set up from. `cards` has the cards that are there, by their sites'
@@ -13,12 +13,69 @@ pub data OldFolder { edition: Edition, cards: Map<Text, List<u8>> }
 // `together` is the last step, for the relays that are left when no single visit is safe.
 pub data Visits { in_turn: List<Site>, together: List<Site> }
 
+// Says for each relay whether it's one of these.
+spec fn visited_after(change: Changeover, relays: [Site]) -> [Bool] {
+  claim result.size == change.plan.valley.sites.size
+  claim every site, is_visited in result { is_visited == relays.has(site) }
+
+  range_list(0, change.plan.valley.sites.size).map(site => relays.any(relay => relay == site))
+}
+
+// The relay needs a visit that it hasn't had, and it would be safe to make that one next.
+spec fn could_be_next(change: Changeover, visited: [Bool], relay: Site) -> Bool {
+  relay < visited.size
+    and not visited[relay]
+    and table_differs(change, relay)
+    and is_safe_step(change, visited, visited.with_item_at(relay, true))
+}
+
+spec fn is_first_safe(change: Changeover, visited: [Bool], relay: Site) -> Bool {
+  could_be_next(change, visited, relay) and every other: Site {
+    if other < relay { not could_be_next(change, visited, other) }
+  }
+}
+
 // Sites are numbered in order of their names, so each step is the safe visit whose name comes
 // first.
 pub fn order(change: Changeover) -> Visits {
+  claim every step, relay in result.in_turn {
+    is_first_safe(change, visited_after(change, result.in_turn[..step]), relay)
+  }
+
+  // Relays only go together if none of them can go alone.
+  claim every relay: Site {
+    not could_be_next(change, visited_after(change, result.in_turn), relay)
+  }
+
+  // A relay whose table has changed gets one visit, and no other gets any.
+  claim every site: Site {
+    result.in_turn.count(relay => relay == site) + result.together.count(relay => relay == site)
+      == if site < change.plan.valley.sites.size and table_differs(change, site) { 1 } else { 0 }
+  }
+
   var waiting = change.sites().filter(site => change.needs_visit(site))
   var visited = List.filled(change.site_count(), false), in_turn = List<Site>()
   while waiting.find_where(site => is_safe_visit(change, visited, site)) is some(at) {
+    invariant visited == visited_after(change, in_turn)
+    invariant every j in 0..waiting.size {
+      every i in 0..j { waiting[i] < waiting[j] }
+    }
+
+    invariant every site: Site {
+      waiting.has(site)
+        == (site < visited.size and not visited[site] and table_differs(change, site))
+    }
+
+    invariant every site: Site {
+      in_turn.count(relay => relay == site) + waiting.count(relay => relay == site)
+        == if site < change.plan.valley.sites.size and table_differs(change, site) { 1 } else { 0 }
+    }
+
+    invariant every step, relay in in_turn {
+      is_first_safe(change, visited_after(change, in_turn[..step]), relay)
+    }
+
+    prove is_first_safe(change, visited, waiting[at])
     relay = waiting.remove(at)
     visited[relay] = true
     in_turn.push(relay)
