@@ -1,10 +1,11 @@
 // Where traffic goes between visits, while the editions are mixed, and whether a visit is safe.
 // `visited` says for each relay whether it has been given its new table.
-import ./changeover { Changeover, has_old_table, new_row, old_row }
+import ./changeover { Changeover, has_old_table, new_row, old_row, table_differs }
 import ./mesh { Site }
+import ./paths { Route, spreads_along_links }
 import ./plan { Destination, Entry }
 
-part proofs/mixed
+part proofs/mixed, proofs/last_step
 
 // What one relay does with traffic for one destination.
 type Move = deliver | drop | forward(Site)
@@ -91,6 +92,12 @@ pub spec fn is_safe_step(change: Changeover, before: [Bool], after: [Bool]) -> B
       if site < change.plan.valley.sites.size { harms_no_route(change, before, after, :site(site)) }
     }
     and harms_no_village(change, before, after)
+}
+
+// Every relay has been given its new table, or had it already.
+pub spec fn is_finished(change: Changeover, visited: [Bool]) -> Bool {
+  visited.size == change.plan.valley.sites.size
+    and every relay, is_visited in visited { is_visited or not table_differs(change, relay) }
 }
 
 fn is_dark(change: Changeover, visited: [Bool], site: Site) -> Bool {

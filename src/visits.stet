@@ -3,7 +3,7 @@ import ./card
 import ./changeover { Changeover, table_differs }
 import ./edition { Edition }
 import ./mesh { Site }
-import ./mixed { is_safe_step, is_safe_visit }
+import ./mixed { finishing_is_safe, is_finished, is_safe_step, is_safe_visit }
 import ./plan { Plan }
 
 // What the relays were last set up from. `cards` has the cards that are there, by their sites'
@@ -47,6 +47,14 @@ pub fn order(change: Changeover) -> Visits {
     not could_be_next(change, visited_after(change, result.in_turn), relay)
   }
 
+  // That last step is safe too, and leaves every relay with its new table.
+  claim is_safe_step(
+    change,
+    visited_after(change, result.in_turn),
+    visited_after(change, result.in_turn + result.together),
+  )
+  claim is_finished(change, visited_after(change, result.in_turn + result.together))
+
   // A relay whose table has changed gets one visit, and no other gets any.
   claim every site: Site {
     result.in_turn.count(relay => relay == site) + result.together.count(relay => relay == site)
@@ -81,6 +89,7 @@ pub fn order(change: Changeover) -> Visits {
     in_turn.push(relay)
   }
 
+  proof finishing_is_safe(change, visited, visited_after(change, in_turn + waiting))
   Visits { in_turn, together: waiting }
 }
 
