@@ -44,6 +44,13 @@ claim before file_trees.save_tree_with(_, options, _) {
   options.durable and not options.replace_target and not file_trees.save_tree_with called
 }
 
+// With --from, the folder is only saved once it's known to be outside OLD.
+claim before file_trees.save_tree_with(target, _, _) {
+  any cli.read<Options>(_, _, _, _, _) returned options {
+    if options.earlier is some(source) { io.is_within(target, source.path()) returned false }
+  }
+}
+
 // The tables are strict exactly when the command line asks for that.
 claim before Plan.new(_, caution) {
   any cli.read<Options>(_, _, _, _, _) returned options {
