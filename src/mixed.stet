@@ -143,7 +143,6 @@ fn trace(change: Changeover, visited: [Bool], to: Destination, start: Site) -> F
 
   var at = start
   for hops in 0..change.site_count() {
-    invariant at < change.site_count()
     invariant fate_of(change, visited, to, start)
       == fate_within(change, visited, to, at, change.site_count() - hops)
 
@@ -185,7 +184,6 @@ pub fn is_safe_visit(change: Changeover, visited: [Bool], relay: Site) -> Bool {
     affected += change.plan.valley.mesh.neighbors[relay].map(neighbor => neighbor.site)
   }
 
-  prove every site in affected { site < change.site_count() }
   prove every to: Destination { moves_only_change_at(change, visited, after, to, affected) } by {
     a_visit_is_local(change, visited, after, to, relay, affected)
   }

@@ -8,6 +8,8 @@ pub proof fn finishing_is_safe(change: Changeover, before: [Bool], after: [Bool]
 
   count = change.plan.valley.sites.size
   finishing_harms_no_route(change, before, after, :internet)
+
+  // The same goes for the routes to each site.
   prove every site: Site {
     if site < count { harms_no_route(change, before, after, :site(site)) }
   } by {
