@@ -160,11 +160,27 @@ Lining the rows up in columns is left to a library, and is only tested.
 Laying that list out on the page, the reasons beside each village and the card's other sections are
 only tested.
 
+**The visits**
+
+These start from OLD's tables once they've been read and their sites matched with the valley's.
+
+- No step stops a route from delivering, makes one loop that didn't, or takes a village's service away.
+  That includes a last step that's made at the same time, comparing before it with after all of it.
+- Each single visit is the first safe one in the valley's order of sites, and relays only go together if
+  none of them can safely go alone.
+- A relay gets exactly one visit if its destinations, hops or backups have changed, and otherwise none. So
+  after the last step, every relay holds its new table.
+
+Reading OLD, checking that it's one whole edition, matching and sorting names, finding the new and retired
+sites and the cards to reprint, and writing the steps out as text are only tested.
+test/follow_the_visits.py compares visits.txt with a slow model on 400 generated changes.
+
 **The folder**
 
 - Files are only written by one call that saves a whole folder, and that call is told to sync it and not
   to replace one that has files. All the settings and cards are made from the same tables, and are
   given their edition.
+- With `--from`, that call is only made after a check has found the new folder to be outside OLD.
 
 That the folder is then whole or absent is tested by simulated kills, power cuts and disk failures. That
 every site gets both files, each with its own text, is only tested. So is the edition: the tests make
@@ -178,5 +194,7 @@ which shares no code with the program, forwards packets through the written sett
 valleys, and checks the routes, the cards and the summary against what happens. Indexes and the sums of
 costs are checked at run time.
 
-A valley of 200 sites takes a second or less. One of 1,000 sites with a few links each takes up to about
-20 seconds, depending on its shape and the computer, and minutes if every site links to every other.
+A valley of 200 sites takes a second or less, or about 3 seconds if every site links to every other.
+`--from` added under half a second to each one that we tried, even with every relay to visit. One of 1,000
+sites with a few links each takes up to about 20 seconds, depending on its shape and the computer, and
+minutes if every site links to every other.
