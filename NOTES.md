@@ -1,9 +1,10 @@
 # Notes
 
 ## Open questions for the owner
-1. **Should the visits warn of trouble that's there before the first one?** Old tables in a changed
-   valley can already loop, or leave a village without service. The ticket only asks that no step makes
-   things worse, so we say nothing, and the visit that mends it gets no priority.
+1. **What should `--first SITE` do when that visit isn't safe to make first?** The ticket makes it step 1
+   with no exception, but it can start a loop, break a working route or cut off a village, which rule 7
+   forbids. We keep rule 7: the command says why, exits with 2 and writes nothing. Would you rather it
+   put SITE at the earliest step that's safe, with a warning?
 
 ## Rules that must always hold
 1. Following the preferred hops reaches the destination, and never visits a relay twice.
@@ -14,10 +15,12 @@
 5. A site's card names exactly the villages that lose service when that site goes dark.
 6. Nobody carries a half-written or mixed set of settings up a mountain.
 7. Taken in the listed order, no step of the visits starts a loop, breaks a working route or cuts off a
-   village.
+   village. That includes a step that `--first` asks for.
 8. After the last step, every relay holds exactly its new table, and nobody has walked to a relay whose
    table didn't change.
 9. OLD, the folder that `--from` names, is never altered.
+10. `--first` changes only the order of the visits, never who is visited or what table they get.
+11. No visit moves up the list unless `--first` asks for it.
 
 ## Other rules that a user would notice
 - The rule for a backup is stricter than the spec's. If two relays prefer the same neighbor, only one
@@ -60,5 +63,8 @@
 - Adding or retiring a site changes every relay's destinations, so every relay is visited.
 - Between visits, a relay drops traffic if its preferred way and its backup are both down. A new gateway
   doesn't use its uplink until its visit. Traffic for a retired site isn't a route.
+- There's no warning of a loop or a lost service that's there before the first visit.
+- `--first` is refused if its visit would do any harm, even if it would also bring a village back, and
+  even if no other single visit is safe.
 - Old and new cards are compared byte for byte, apart from the edition in the heading. So a card whose
   line endings were changed is reprinted.
