@@ -13,6 +13,9 @@ pub data OldFolder { edition: Edition, cards: Map<Text, List<u8>> }
 // `together` is the last step, for the relays that are left when no single visit is safe.
 pub data Visits { in_turn: List<Site>, together: List<Site> }
 
+// The visit that was asked for as step 1 would do harm there.
+pub data UnsafeFirst { relay: Site }
+
 // Says for each relay whether it's one of these.
 spec fn visited_after(change: Changeover, relays: [Site]) -> [Bool] {
   claim result.size == change.plan.valley.sites.size
@@ -35,34 +38,66 @@ spec fn is_first_safe(change: Changeover, visited: [Bool], relay: Site) -> Bool 
   }
 }
 
-// Sites are numbered in order of their names, so each step is the safe visit whose name comes
-// first.
-pub fn order(change: Changeover) -> Visits {
-  claim every step, relay in result.in_turn {
-    is_first_safe(change, visited_after(change, result.in_turn[..step]), relay)
+// Step 1 is the visit that was asked for, if that relay needs one. Any other is the first safe one.
+spec fn is_due(change: Changeover, first: Site?, done: [Site], relay: Site) -> Bool {
+  if done.is_empty() and first is some(chosen) and table_differs(change, chosen) {
+    relay == chosen and could_be_next(change, visited_after(change, done), relay)
+  } else {
+    is_first_safe(change, visited_after(change, done), relay)
+  }
+}
+
+// `first` is the relay that the volunteers want to start at. Sites are numbered in order of their
+// names, so each other step is the safe visit whose name comes first.
+pub fn order(change: Changeover, first: Site? = none) -> Visits {
+  require if first is some(chosen) { chosen < change.site_count() }
+
+  // A choice is refused only if its visit is needed, and would do harm.
+  claim fails
+    == (first is some(chosen)
+      and table_differs(change, chosen)
+      and not could_be_next(change, visited_after(change, []), chosen))
+
+  claim if succeeds {
+    every step, relay in result.in_turn { is_due(change, first, result.in_turn[..step], relay) }
   }
 
   // Relays only go together if none of them can go alone.
-  claim every relay: Site {
-    not could_be_next(change, visited_after(change, result.in_turn), relay)
+  claim if succeeds {
+    every relay: Site {
+      not could_be_next(change, visited_after(change, result.in_turn), relay)
+    }
   }
 
   // That last step is safe too, and leaves every relay with its new table.
-  claim is_safe_step(
-    change,
-    visited_after(change, result.in_turn),
-    visited_after(change, result.in_turn + result.together),
-  )
-  claim is_finished(change, visited_after(change, result.in_turn + result.together))
+  claim if succeeds {
+    is_safe_step(
+      change,
+      visited_after(change, result.in_turn),
+      visited_after(change, result.in_turn + result.together),
+    )
+  }
+
+  claim if succeeds {
+    is_finished(change, visited_after(change, result.in_turn + result.together))
+  }
 
   // A relay whose table has changed gets one visit, and no other gets any.
-  claim every site: Site {
-    result.in_turn.count(relay => relay == site) + result.together.count(relay => relay == site)
-      == if site < change.plan.valley.sites.size and table_differs(change, site) { 1 } else { 0 }
+  claim if succeeds {
+    every site: Site {
+      result.in_turn.count(relay => relay == site) + result.together.count(relay => relay == site)
+        == if site < change.plan.valley.sites.size and table_differs(change, site) { 1 } else { 0 }
+    }
   }
 
   var waiting = change.sites().filter(site => change.needs_visit(site))
   var visited = List.filled(change.site_count(), false), in_turn = List<Site>()
+  if first is some(chosen) and waiting.find(chosen) is some(at) {
+    if not is_safe_visit(change, visited, chosen) { fail UnsafeFirst { relay: chosen } }
+    visited[chosen] = true
+    in_turn.push(waiting.remove(at))
+  }
+
   while waiting.find_where(site => is_safe_visit(change, visited, site)) is some(at) {
     invariant visited == visited_after(change, in_turn)
     invariant every j in 0..waiting.size {
@@ -79,9 +114,7 @@ pub fn order(change: Changeover) -> Visits {
         == if site < change.plan.valley.sites.size and table_differs(change, site) { 1 } else { 0 }
     }
 
-    invariant every step, relay in in_turn {
-      is_first_safe(change, visited_after(change, in_turn[..step]), relay)
-    }
+    invariant every step, relay in in_turn { is_due(change, first, in_turn[..step], relay) }
 
     prove is_first_safe(change, visited, waiting[at])
     relay = waiting.remove(at)

@@ -3,8 +3,8 @@ import ./samples { changeover_between, plan_from, settings_of }
 
 const line = "link a b 90%; link b c 90%"
 
-fn order_of(sites: Str, earlier: Str, now: Str) -> Visits {
-  order(changeover_between(plan_from(sites, earlier), plan_from(sites, now)))
+fn order_of(sites: Str, earlier: Str, now: Str, first: Site? = none) -> Visits {
+  order(changeover_between(plan_from(sites, earlier), plan_from(sites, now)), first)
 }
 
 test "with the same tables, there are no visits" {
@@ -26,6 +26,39 @@ test "if no visit is safe, the rest are made together" {
   links = "link a d 100%; link b c 80%; link b d 20%"
   expect order_of("a b c d", "gateway d; link a c 30%; {links}", "gateway d; gateway c; {links}")
     == Visits { in_turn: [3, 0], together: [1, 2] }
+}
+
+test "the chosen visit is step 1" {
+  expect order_of("a b c", "gateway a; {line}", "gateway a; gateway c; {line}", first: 2)
+    == Visits { in_turn: [2, 1], together: [] }
+}
+
+test "choosing the usual first visit, or a relay that needs none, changes nothing" {
+  expect order_of("a b c", "gateway a; {line}", "gateway a; gateway c; {line}", first: each(0, 1))
+    == Visits { in_turn: [1, 2], together: [] }
+}
+
+test "a first visit that would start a loop is refused" {
+  expect order_of(
+    "a b c",
+    "gateway a; {line}",
+    "gateway c; {line}",
+    first: each(0, 1),
+  ) fails UnsafeFirst { .. }
+}
+
+test "a first visit that would break a working route is refused" {
+  // With its new table, a sends its traffic for c through b, whose old table can't reach c.
+  earlier = "gateway a; link a c 10%"
+  expect order_of("a b c", earlier, "{earlier}; {line}", first: 0) fails UnsafeFirst { relay: 0 }
+}
+
+test "a first visit that would cut off a village is refused" {
+  // With its new table, b sends its traffic to c, whose old table can't reply.
+  earlier = "gateway a; gateway c; link a b 50%"
+  now = "{earlier}; link b c 90%"
+  expect order_of("a b c", earlier, now, first: 1).in_turn[0] == 1
+  expect order_of("a b c", earlier, "{now}; serves b Tal", first: 1) fails UnsafeFirst { relay: 1 }
 }
 
 fn folder_of(plan: Plan) -> OldFolder {
