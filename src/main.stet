@@ -5,6 +5,7 @@ import io
 import system
 import ./card
 import ./edition { File, NotWhole }
+import ./mesh { Site }
 import ./plan { Plan }
 import ./settings_file
 import ./summary
@@ -17,16 +18,18 @@ data Options {
   folder: cli.File,    // a new folder for the settings and the cards
   strict: Bool,        // list fewer backups, so that none can loop even if many things fail at once
   earlier: cli.File?,  // the folder that the relays were last set up from, to plan the visits
-}
+  first: Text?,        // with --from, the site to visit first, which is refused if it isn't safe
+} where first is none or earlier is not none, "--first needs --from"
 
 Options is cli.Cli {
-  valley as "VALLEY", folder as "FOLDER", earlier as "--from OLD"
+  valley as "VALLEY", folder as "FOLDER", earlier as "--from OLD", first as "--first SITE"
 }
 
 table Exit       | code: u8 {
   invalid_valley | 1
   invalid_old    | 1
   cannot_read    | 2
+  invalid_first  | 2
   cannot_write   | 3
 }
 
@@ -128,6 +131,12 @@ fn main() -> u8 {
   file = options.valley.path()
   text = io.read_text(file) catch e { return report(:cannot_read, "{e}") }
   described = valley.parse(text) catch e { return report_mistakes(file.display(), e) }
+  var first: Site? = none
+  if options.first is some(name) {
+    first = described.site_named(name)
+      else return report(:invalid_first, "--first: {file.display()} has no site named \"{name}\"")
+  }
+
   folder = options.folder.path()
   var earlier: OldFolder? = none
   if options.earlier?.path() is some(source) {
@@ -155,7 +164,13 @@ fn main() -> u8 {
   for warning in summary.warnings(plan) { io.print_error("relays: warning: {warning}") }
 
   edition = plan.edition()
-  itinerary = earlier.map(found => visits.text(plan, found))
+  itinerary = earlier.map(found => visits.text(plan, found, first)) catch e {
+    return report(
+      :invalid_first,
+      "visiting {plan.valley.name(e.relay)} first would start a loop, break a working route or cut off a village, so choose another site or leave out --first",
+    )
+  }
+
   save(plan, edition, itinerary, folder) catch e {
     if e.code == "exists" {
       return report(:cannot_write, "{folder.display()} already exists, so choose a new name")

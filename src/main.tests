@@ -454,3 +454,55 @@ test "an edited table is refused, and so is one from another edition" with scena
       .contains("Visits from edition 92f8ed2f to d62f4e77")
   })
 }
+
+test "--first changes the steps, and nothing else" with scenarios {
+  with_old(() => {
+    usual = run_command("--from old grown usual")
+    run = run_command("--from old --first c grown out")
+    expect run == CommandResult {
+      stdout: usual.stdout.replace("1. a\n2. b\n3. c (new)\n", "1. c (new)\n2. a\n3. b\n"),
+    }
+
+    expect run != usual and run.stdout.ends_with(text_of("out/visits.txt"))
+    for name in ["a", "b", "c"] {
+      expect text_of("out/settings/{name}.conf") == text_of("usual/settings/{name}.conf")
+      expect text_of("out/cards/{name}.txt") == text_of("usual/cards/{name}.txt")
+    }
+  })
+}
+
+test "--first matches a name whatever its case or its joiners" with scenarios {
+  with_old(() => {
+    name = each("C", "c\u{200d}")
+    expect run_command("--from old --first {name} grown out").stdout.contains("\n1. c (new)\n")
+  })
+}
+
+test "--first with a site that the valley lacks writes nothing" with scenarios {
+  with_old(() => {
+    // The site b is retired, and Tal is a village.
+    name = each("B", "Tal", "internet", "x\u{200d}y")
+    expect_refusal(
+      "--from old --first {name} other out",
+      2,
+      "--first: other has no site named \"{name}\"",
+    )
+  })
+}
+
+test "--first without --from writes nothing" with scenarios {
+  with_tool(() => expect_refusal("--first a pair out", 2, "--first needs --from (see --help)"))
+}
+
+test "a first visit that isn't safe writes nothing" with scenarios {
+  with_old(() => {
+    // With its new table, a would send its traffic to b, whose old table sends it back.
+    write_file("moved", pair.replace("gateway a", "gateway b"))
+    expect_refusal(
+      "--from old --first A moved out",
+      2,
+      "visiting a first would start a loop, break a working route or cut off a village, so choose another site or leave out --first",
+    )
+    expect run_command("--from old --first b moved out").stdout.contains("\n1. b\n2. a\n")
+  })
+}

@@ -37,6 +37,11 @@ type Draft { valley: Valley, sites: Map<Text, Site>, villages: Map<Text, Village
 
 pub fn Valley.name(self, site: Site) -> Str { @sites[site].name }
 
+pub fn Valley.site_named(self, name: Str) -> Site? {
+  key = name_key(name)
+  @sites.find_where(site => name_key(site.name) == key)
+}
+
 // Reports as many mistakes as it can at once. But it stops after lines that can't be read, since
 // one bad `site` line would make every mention of that site look wrong too.
 pub fn parse(text: Str) -> Valley {

@@ -126,10 +126,10 @@ pub fn order(change: Changeover, first: Site? = none) -> Visits {
   Visits { in_turn, together: waiting }
 }
 
-pub fn text(plan: Plan, earlier: OldFolder) -> Text {
+pub fn text(plan: Plan, earlier: OldFolder, first: Site? = none) -> Text {
   change = Changeover(plan, earlier.edition)
   var lines: List<Text> = ["Visits from edition {earlier.edition.label} to {plan.edition()}:"]
-  for at, step in steps(change, order(change)) { lines.push("{at + 1}. {step}") }
+  for at, step in steps(change, order(change, first)) { lines.push("{at + 1}. {step}") }
 
   unvisited = change.sites().filter(site => not change.needs_visit(site))
   reprinted = change.sites().filter(site => needs_new_card(change, earlier, site))

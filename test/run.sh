@@ -22,6 +22,10 @@ printf 'site a\nsite डाँडा\ngateway a\nlink a डाँडा 90%%\n' 
 expect_exit 0 "$PROGRAM" valley new
 expect_text new/settings/डाँडा.conf 'to internet  via a  NO SAFE BACKUP'
 
+printf 'gateway डाँडा\n' | cat valley - > changed
+expect_exit 0 "$PROGRAM" --first डाँडा --from new changed newer
+expect_text newer/visits.txt '1. डाँडा'
+
 expect_exit 3 "$PROGRAM" valley new
 expect_text err 'already exists'
 
@@ -33,3 +37,4 @@ expect_text err 'no such file or folder'
 
 expect_exit 0 "$PROGRAM" --help
 expect_text out usage
+expect_text out '--first SITE'
