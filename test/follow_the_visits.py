@@ -1,6 +1,6 @@
 #!/usr/bin/env python3
-"""Runs $PROGRAM with --from on generated changes to a valley, and compares visits.txt with a slow
-model of the ticket's rules. The model reads the written files, and follows every route afresh."""
+"""Runs $PROGRAM with --from and --first on generated changes to a valley, and compares visits.txt with
+a slow model of the tickets' rules. The model reads the written files, and follows every route afresh."""
 import os
 import random
 import re
@@ -114,7 +114,8 @@ def harms(valley, before, after):
     return [harm for harm, cases in found.items() if cases]
 
 
-def expected_visits(valley, old_files, new_files, tally):
+def expected_visits(valley, old_files, new_files, tally, first=None):
+    """Returns the lines of visits.txt, or None if visiting `first` would do harm."""
     old, new = read_tables(old_files), read_tables(new_files)
     held = {site: old[site] for site in valley.sites if site in old}
     visited = [site for site in valley.sites if old.get(site) != new[site]]
@@ -128,6 +129,12 @@ def expected_visits(valley, old_files, new_files, tally):
         return site if site in old else f"{site} (new)"
 
     steps, waiting = [], list(visited)
+    if first in waiting:
+        if not is_safe(first):
+            return None
+        waiting.remove(first)
+        held[first] = new[first]
+        steps.append(marked(first))
     while site := next(filter(is_safe, waiting), None):
         waiting.remove(site)
         held[site] = new[site]
@@ -156,26 +163,46 @@ def expected_visits(valley, old_files, new_files, tally):
     ]
 
 
+def check_first(valley, folder, options, first, old_files, usual_files):
+    """Compares a run that has --first with the model and the usual run, and says how it went."""
+    expected = expected_visits(valley, old_files, usual_files, Counter(), first)
+    try:
+        printed = run(valley, folder, *options, "--first", first.upper())
+    except subprocess.CalledProcessError as refusal:
+        assert expected is None and refusal.returncode == 2, folder
+        assert f"visiting {first} first" in refusal.stderr and not refusal.stdout, folder
+        assert not Path(folder).exists(), folder
+        return "first refused"
+    assert printed.splitlines()[2:] == expected, folder
+    files = read_files(folder)
+    assert files == usual_files | {"visits.txt": "\n".join(expected) + "\n"}, folder
+    return "first changes nothing" if files == usual_files else "first moved up"
+
+
 def check(seed, tally):
     rng = random.Random(seed)
     earlier, valley = generate(rng, 2 + seed % 9)
     run(earlier, f"old-{seed}", *rng.choice([[], [], ["--strict"]]))
     old_files = read_files(f"old-{seed}")
-    printed = run(valley, f"new-{seed}", "--from", f"old-{seed}", *rng.choice([[], [], ["--strict"]]))
+    options = ["--from", f"old-{seed}", *rng.choice([[], [], ["--strict"]])]
+    printed = run(valley, f"new-{seed}", *options)
     new_files = read_files(f"new-{seed}")
     expected = expected_visits(valley, old_files, new_files, tally)
     assert new_files["visits.txt"].splitlines() == printed.splitlines()[2:] == expected, seed
+    for first in rng.sample(valley.sites, min(len(valley.sites), 2)):
+        tally[check_first(valley, f"first-{seed}-{first}", options, first, old_files, new_files)] += 1
     assert read_files(f"old-{seed}") == old_files, seed
 
 
 def check_size(name, earlier, valley):
     """The ticket allows ten seconds. This counts processor time, since the machine may be busy."""
     run(earlier, f"{name}-old")
-    start = resource.getrusage(resource.RUSAGE_CHILDREN).ru_utime
-    printed = run(valley, f"{name}-new", "--from", f"{name}-old")
-    seconds = resource.getrusage(resource.RUSAGE_CHILDREN).ru_utime - start
-    print(f"{name}: {seconds:.1f} s, {len(printed.splitlines()) - 6} steps")
-    assert "No visit needed: none" in printed and seconds < 10, name
+    for folder, options in [(f"{name}-new", []), (f"{name}-first", ["--first", valley.sites[-1]])]:
+        start = resource.getrusage(resource.RUSAGE_CHILDREN).ru_utime
+        printed = run(valley, folder, "--from", f"{name}-old", *options)
+        seconds = resource.getrusage(resource.RUSAGE_CHILDREN).ru_utime - start
+        print(f"{folder}: {seconds:.1f} s, {len(printed.splitlines()) - 6} steps")
+        assert "No visit needed: none" in printed and seconds < 10, folder
 
 
 tally = Counter()
@@ -183,6 +210,7 @@ for seed in range(400):
     check(seed, tally)
 print(tally)
 assert all(tally[case] > 0 for case in ["safe", "route", "loop", "village", "together"])
+assert all(tally[f"first {case}"] > 0 for case in ["refused", "moved up", "changes nothing"])
 
 # Paths are as long as they can be, and at each step only the last name is safe.
 sites = [f"s{n:03}" for n in range(200)]
