@@ -62,6 +62,21 @@ pub fn order(change: Changeover, first: Site? = none) -> Visits {
     every step, relay in result.in_turn { is_due(change, first, result.in_turn[..step], relay) }
   }
 
+  // A choice is never dropped, and no step does harm, whoever chose it.
+  claim if succeeds and first is some(chosen) and table_differs(change, chosen) {
+    result.in_turn.first() == chosen
+  }
+
+  claim if succeeds {
+    every step, relay in result.in_turn {
+      is_safe_step(
+        change,
+        visited_after(change, result.in_turn[..step]),
+        visited_after(change, result.in_turn[..step]).with_item_at(relay, true),
+      )
+    }
+  }
+
   // Relays only go together if none of them can go alone.
   claim if succeeds {
     every relay: Site {
@@ -92,6 +107,12 @@ pub fn order(change: Changeover, first: Site? = none) -> Visits {
 
   var waiting = change.sites().filter(site => change.needs_visit(site))
   var visited = List.filled(change.site_count(), false), in_turn = List<Site>()
+  prove visited == visited_after(change, [])
+  prove every site: Site {
+    waiting.count(relay => relay == site)
+      == if site < change.plan.valley.sites.size and table_differs(change, site) { 1 } else { 0 }
+  }
+
   if first is some(chosen) and waiting.find(chosen) is some(at) {
     if not is_safe_visit(change, visited, chosen) { fail UnsafeFirst { relay: chosen } }
     visited[chosen] = true
@@ -112,6 +133,10 @@ pub fn order(change: Changeover, first: Site? = none) -> Visits {
     invariant every site: Site {
       in_turn.count(relay => relay == site) + waiting.count(relay => relay == site)
         == if site < change.plan.valley.sites.size and table_differs(change, site) { 1 } else { 0 }
+    }
+
+    invariant if first is some(chosen) and table_differs(change, chosen) {
+      in_turn.first() == chosen
     }
 
     invariant every step, relay in in_turn { is_due(change, first, in_turn[..step], relay) }
