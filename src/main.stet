@@ -61,6 +61,13 @@ claim before Plan.new(_, caution) {
   }
 }
 
+// No visit moves up the list unless the command line asks for that.
+claim before visits.order(_, chosen) {
+  any cli.read<Options>(_, _, _, _, _) returned options {
+    (chosen is none) == (options.first is none)
+  }
+}
+
 // The folder appears whole or not at all, and never replaces one that has files in it.
 fn save(plan: Plan, edition: Str, itinerary: Text?, folder: Path) {
   proved require edition == plan.edition()
