@@ -22,8 +22,8 @@ so [plan the visits](#plan-the-visits-after-a-change) when you change edition, a
 next time.
 
 The exit code is 1 for mistakes in the valley's file, which are listed with their lines, or an OLD that
-isn't one whole edition. It's 2 for a wrong command line or a file that can't be read, and 3 if the
-folder can't be written.
+isn't one whole edition. It's 2 for a wrong command line, a `--first` that's refused or a file that can't
+be read, and 3 if the folder can't be written.
 
 ## Describe a valley
 
@@ -116,6 +116,34 @@ OLD's settings have to be one whole edition, as it was written. If a file is mis
 or from another edition, nothing is written. Comments, spacing, line endings and files that don't end in
 `.conf` don't matter. OLD is never altered, so the new folder can't be inside it.
 
+## Choose the first visit
+
+Add `--first SITE` to `--from` to make that site's visit step 1. Say that the link from bazaar to dam has
+fallen since [tmp/january was written](#build-and-run), and you want to start at school:
+
+    grep -v 'link bazaar dam' examples/valley.txt > tmp/fallen.txt
+    tmp/relays --from tmp/january --first school tmp/fallen.txt tmp/march
+
+The visits would usually go clinic, pass, ridge, dam, school, bazaar. Now they are:
+
+    Visits from edition 985872e5 to ed80c7fb:
+    1. school
+    2. bazaar
+    3. clinic
+    4. pass
+    5. ridge
+    6. dam
+    No visit needed: gompa
+    Retired: none
+    Cards to reprint: bazaar, clinic, dam, pass, ridge, school
+
+The later steps are chosen as usual, starting from how that visit leaves the valley, so their order may
+change too. Nothing else does. If SITE needs no visit, the option has no effect.
+
+**A visit that isn't safe to make first is refused,** and nothing is written. Here `--first dam` is
+refused, since dam's new table sends traffic to ridge, whose old one sends it back. Choose another site,
+or leave the option out. A site that the valley's file lacks, such as a retired one, is refused too.
+
 ## What's proved, and what's tested
 
 The proofs cover every valley, from the point where its file has been read. They're about runs that
@@ -165,15 +193,20 @@ only tested.
 These start from OLD's tables once they've been read and their sites matched with the valley's.
 
 - No step stops a route from delivering, makes one loop that didn't, or takes a village's service away.
-  That includes a last step that's made at the same time, comparing before it with after all of it.
-- Each single visit is the first safe one in the valley's order of sites, and relays only go together if
-  none of them can safely go alone.
-- A relay gets exactly one visit if its destinations, hops or backups have changed, and otherwise none. So
-  after the last step, every relay holds its new table.
+  That includes a chosen first visit, and a last step that's made at the same time, comparing before it
+  with after all of it.
+- A chosen relay that needs a visit is step 1 if that's safe, and otherwise no order is given. No other
+  choice makes the ordering fail, and a relay is chosen only if `--first` is given.
+- Every other single visit is the first safe one in the valley's order of sites, and relays only go
+  together if none of them can safely go alone.
+- Whichever is chosen, a relay gets exactly one visit if its destinations, hops or backups have changed,
+  and otherwise none. So after the last step, every relay holds its new table.
 
 Reading OLD, checking that it's one whole edition, matching and sorting names, finding the new and retired
-sites and the cards to reprint, and writing the steps out as text are only tested.
-test/follow_the_visits.py compares visits.txt with a slow model on 400 generated changes.
+sites and the cards to reprint, and writing the steps out as text are only tested. So are finding
+the site that `--first` names, that a refusal writes nothing, and that the option leaves the settings, the
+cards and the lists as they are. test/follow_the_visits.py compares visits.txt with a slow model on 400
+generated changes, with and without `--first`.
 
 **The folder**
 

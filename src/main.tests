@@ -629,3 +629,25 @@ test "a retired site can't be chosen, and nor can any without --from" with scena
     expect read_file("out/settings/dam.conf") is none
   })
 }
+
+test "the README's example of --first runs as shown" with scenarios {
+  expect_visits(
+    example,
+    example.replace("link bazaar dam    95%\n", ""),
+    """
+      Wrote the settings and repair cards for 7 sites, edition ed80c7fb.
+      Routes: 8 with a backup, 41 with no safe backup, 0 unreachable.
+      Visits from edition 985872e5 to ed80c7fb:
+      1. school
+      2. bazaar
+      3. clinic
+      4. pass
+      5. ridge
+      6. dam
+      No visit needed: gompa
+      Retired: none
+      Cards to reprint: bazaar, clinic, dam, pass, ridge, school
+      """,
+    options: "--from old --first school",
+  )
+}
