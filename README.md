@@ -163,12 +163,12 @@ described above and, except for the visits, that every relay's table is the one 
 - A relay that has a route goes without a backup only if each other neighbor's best path leads back
   through it, or that neighbor would make a loop under some single fault, given the other relays'
   backups. With `--strict`, a neighbor is also ruled out if it isn't nearer to the destination.
-- When its turn comes, a relay takes the cheapest backup that's open to it, counting its own link. In
-  the finished table, no backup is dearer than a neighbor whose best path avoids both the relay and its
-  preferred neighbor (with `--strict`, a nearer such neighbor).
+- Going by the backup costs no more than going by any neighbor whose best path avoids both the relay and
+  its preferred neighbor. With `--strict`, only nearer neighbors count.
 
-The order of the turns, putting first the backups that get round a dark site, and how ties are broken
-are only tested, against plain models. So is that a backup gets traffic through when the link is lost.
+A backup isn't always the cheapest safe one, since relays choose in turn and favor those that get round a
+dark site. That choosing, and how ties are broken, are only tested, against plain models. So is that a
+backup gets traffic through when the link is lost.
 
 **The settings**
 
@@ -183,29 +183,30 @@ Lining the rows up in columns is left to a library, and is only tested.
   but not while its site is dark, going by where the tables take traffic and replies.
 - A village only counts as having service if a chain of working links joins one of its sites to a
   gateway. With everything working, any such chain is enough.
-- The relay at which traffic or replies are found to stop is the one where they do.
 
-Laying that list out on the page, the reasons beside each village and the card's other sections are
-only tested.
+Laying that list out on the page and the card's other sections are only tested. So is the reason beside
+each village, such as "replies to it stop at dam", though the search for that relay is proved.
 
 **The visits**
 
-These start from OLD's tables once they've been read and their sites matched with the valley's.
+These start from OLD's tables once they've been read and their sites matched with the valley's. They
+assume that every relay holds its table from OLD until its visit, that the valley is already as its file
+describes, and that nothing else fails during the visits.
 
 - No step stops a route from delivering, makes one loop that didn't, or takes a village's service away.
-  That includes a chosen first visit, and a last step that's made at the same time, comparing before it
-  with after all of it.
-- A chosen relay that needs a visit is step 1 if that's safe, and otherwise no order is given. No other
-  choice makes the ordering fail, and a relay is chosen only if `--first` is given.
-- Every other single visit is the first safe one in the valley's order of sites, and relays only go
-  together if none of them can safely go alone.
-- Whichever is chosen, a relay gets exactly one visit if its destinations, hops or backups have changed,
-  and otherwise none. So after the last step, every relay holds its new table.
+  That includes the visit that `--first` asks for. For `At the same time:`, it holds only once all of
+  those relays are done.
+- If the site that `--first` names needs a visit, that visit is step 1, unless it would break the rule
+  above. Then, and only then, it's refused as unsafe. Without `--first`, no visit is moved up.
+- Every other single visit is the first safe one by name. Relays only go together if none of them can
+  safely go next, though another order of the earlier steps might have avoided that.
+- With or without `--first`, a relay gets exactly one visit if its destinations, hops or backups have
+  changed, and otherwise none. So after the last step, every relay holds its new table.
 
 Reading OLD, checking that it's one whole edition, matching and sorting names, finding the new and retired
-sites and the cards to reprint, and writing the steps out as text are only tested. So are finding
-the site that `--first` names, that a refusal writes nothing, and that the option leaves the settings, the
-cards and the lists as they are. test/follow_the_visits.py compares visits.txt with a slow model on 400
+sites, and writing out the steps and the three lists under them are only tested. So are finding the site
+that `--first` names, that a refusal writes nothing, and that the option leaves the settings, the cards
+and the lists as they are. test/follow_the_visits.py compares visits.txt with a slow model on 400
 generated changes, with and without `--first`.
 
 **The folder**
