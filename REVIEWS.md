@@ -57,3 +57,50 @@
 7. **Smaller things.** `--first dam --first pass` ignores dam without saying so. A `._clinic.conf`, as a
    Mac leaves on a USB stick, makes OLD "not one whole edition", though the message names the file. If
    OLD/settings is a link to a folder elsewhere, it exits 2 with advice about package.stet.
+
+## 2027-01-07, a second look, at 77d9d3b
+
+**No bug found.** This review looked where the one above didn't.
+
+### What was tried
+- **Earlier folders and respelled names:** 2,000 generated changes, about three quarters with OLD written by
+  an earlier build (a6598c2, 082c743 or 66b6ce5). Names were in several scripts, and their case, accents'
+  encoding and joiners varied between OLD, VALLEY and `--first`. The steps, the refusals, `No visit needed`
+  and `Retired` all agreed with the slow model.
+- **Text:** about 135,000 non-ASCII letters, marks and digits were each put in a site's name and a note, and
+  read back. 6,000 damaged copies of the example gave no panic, and each accepted one was a good OLD.
+- **OLD:** 25 kinds of handling, such as swapped, doubled, relabeled or linked files, other line endings and
+  stray files whose names aren't UTF-8. Each was read correctly or refused.
+- **The command line and the disk:** other ways to write and order the options, empty arguments, VALLEY from
+  a pipe, and limits on file size and open files. A failed save left no folder.
+- **Size:** 162 changes to valleys of 200 sites (9 shapes, 6 changes, 3 orders of names), and one valley
+  built to make choosing backups slow. The slowest took 6.5 seconds with four running, and 4.6 alone.
+- **The visits' assumptions:** the listed steps were followed through valleys that break them (1 and 3 below).
+  Taking a spare link out of the file while it still works did no harm in 1,208 generated valleys.
+
+### For the owner to decide
+None of these breaks a stated rule. The example, january and february are as above.
+
+1. **Renaming a working site gives an order that cuts off its villages, with no warning.** In the example,
+   change every `school` to `shala`, and run `--from january`. It lists bazaar first and `shala (new)`
+   seventh. But that relay is still running as school, and bazaar's new table has no row for school, so
+   Simal has no service from step 1 until step 7. Renaming ridge to `ridge-top` cuts off Deurali from step 1
+   and Gompa Gaun from step 3, both until step 6. The order counts those villages as cut off already, since
+   it takes a retired site to be down and a new one to be dark. NOTES.md says that a rename is one of each,
+   but README.md doesn't mention renaming, and someone who mends a spelling wouldn't expect an outage of
+   days. Should README.md warn of it, or the command when a run both retires and adds a site?
+2. **Forgetting `--strict` on a later run undoes it, with no warning.** Write the example with `--strict`,
+   and run the same file `--from` that folder without it. It lists five visits, which put in the backups
+   that can loop under two faults. No file says whether its edition was strict, so next year's volunteer
+   can't look it up, and after a real change those visits wouldn't stand out.
+3. **One fault during the visits can loop,** as README.md's assumption allows. On the way from january to
+   february, if the link bazaar-dam falls after step 2, internet traffic from dam, ridge, pass and gompa
+   loops. Neither edition loops by itself with that link down.
+4. **A valley's file that's cut short can give wrong cards.** Drop the example's lines from `serves ridge`
+   on. It exits 0 with no warning and the same edition, 985872e5, but ridge's card says `None.` in place of
+   Deurali and Gompa Gaun. The summary doesn't count the villages, and only `--from` gives a hint, under
+   `Cards to reprint`. Printing the villages that were read, as the first review suggests, would show this too.
+5. **Smaller things.** `serves a Tal (upper, lower)` makes the villages "Tal (upper" and "lower)". An empty
+   FOLDER that a group shares (mode 2775) comes back as 755. A shell that was inside it sees no files until
+   it enters the folder again. If the summary can't be printed, as on a full disk, the folder is saved but
+   the exit code is 101, which README.md doesn't list.
