@@ -1,10 +1,7 @@
 # Notes
 
 ## Open questions for the owner
-1. **What should `--first SITE` do when that visit isn't safe to make first?** The ticket makes it step 1
-   with no exception, but it can start a loop, break a working route or cut off a village, which rule 7
-   forbids. We keep rule 7: the command says why, exits with 2 and writes nothing. Would you rather it
-   put SITE at the earliest step that's safe, with a warning?
+None.
 
 ## Rules that must always hold
 1. Following the preferred hops reaches the destination, and never visits a relay twice.
