@@ -258,6 +258,7 @@ fn expect_visits(earlier: Str, now: Str, printed: Str, options: Str = "--from ol
     write_file("now", now)
     expect run_command("earlier old").exit_code == 0
     expect run_command("{options} now out") == CommandResult { stdout: printed + "\n" }
+    expect text_of("out/visits.txt").lines() == printed.lines()[2..]
   })
 }
 
@@ -650,4 +651,23 @@ test "the README's example of --first runs as shown" with scenarios {
       """,
     options: "--from old --first school",
   )
+}
+
+test "renaming a working site gives the same order, and a warning" with scenarios {
+  expect_visits(example, example.replace("school", "shala"), """
+    Wrote the settings and repair cards for 7 sites, edition b21a2d19.
+    Routes: 24 with a backup, 25 with no safe backup, 0 unreachable.
+    Visits from edition 985872e5 to b21a2d19:
+    1. bazaar
+    2. clinic
+    3. dam
+    4. gompa
+    5. pass
+    6. ridge
+    7. shala (new)
+    No visit needed: none
+    Retired: school
+    Cards to reprint: bazaar, clinic, dam, gompa, pass, ridge, shala
+    Warning: if a working site was only renamed, this order can cut off its villages. Keep its old name.
+    """)
 }
