@@ -1,10 +1,12 @@
 // The order in which volunteers bring the relays to a new edition.
 import ./card
-import ./changeover { Changeover, table_differs }
+import ./changeover { Changeover, has_old_table, table_differs }
 import ./edition { Edition }
 import ./mesh { Site }
 import ./mixed { finishing_is_safe, is_finished, is_safe_step, is_safe_visit }
 import ./plan { Plan }
+
+const rename_warning = "Warning: if a working site was only renamed, this order can cut off its villages. Keep its old name."
 
 // What the relays were last set up from. `cards` has the cards that are there, by their sites'
 // names.
@@ -151,7 +153,17 @@ pub fn order(change: Changeover, first: Site? = none) -> Visits {
   Visits { in_turn, together: waiting }
 }
 
+// A site that seems retired may still be running, as one that seems new. The order can't know that.
+spec fn may_hide_a_rename(change: Changeover) -> Bool {
+  change.retired.size > 0
+    and any site in 0..change.plan.valley.sites.size { not has_old_table(change, site) }
+}
+
 pub fn text(plan: Plan, earlier: OldFolder, first: Site? = none) -> Text {
+  claim if succeeds and may_hide_a_rename(Changeover(plan, earlier.edition)) {
+    result.contains(rename_warning)
+  }
+
   change = Changeover(plan, earlier.edition)
   var lines: List<Text> = ["Visits from edition {earlier.edition.label} to {plan.edition()}:"]
   for at, step in steps(change, order(change, first)) { lines.push("{at + 1}. {step}") }

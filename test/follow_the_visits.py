@@ -8,8 +8,12 @@ import resource
 import subprocess
 from collections import Counter
 from dataclasses import dataclass
-from itertools import combinations
+from itertools import combinations, product
 from pathlib import Path
+
+RENAME_WARNING = (
+    "Warning: if a working site was only renamed, this order can cut off its villages. Keep its old name."
+)
 
 
 @dataclass
@@ -154,12 +158,15 @@ def expected_visits(valley, old_files, new_files, tally, first=None):
         return ", ".join(sorted(sites)) or "none"
 
     outdated = {site for site in new if card(old_files, site) != card(new_files, site)}
+    retired, added = old.keys() - new.keys(), new.keys() - old.keys()
+    tally["retires", bool(retired), "adds", bool(added)] += 1
     return [
         f"Visits from edition {edition(old_files)} to {edition(new_files)}:",
         *(f"{n + 1}. {step}" for n, step in enumerate(steps)),
         f"No visit needed: {listed(new.keys() - visited)}",
-        f"Retired: {listed(old.keys() - new.keys())}",
+        f"Retired: {listed(retired)}",
         f"Cards to reprint: {listed(outdated | set(visited))}",
+        *([RENAME_WARNING] if retired and added else []),
     ]
 
 
@@ -211,6 +218,7 @@ for seed in range(400):
 print(tally)
 assert all(tally[case] > 0 for case in ["safe", "route", "loop", "village", "together"])
 assert all(tally[f"first {case}"] > 0 for case in ["refused", "moved up", "changes nothing"])
+assert all(tally["retires", a, "adds", b] > 0 for a, b in product([False, True], repeat=2))
 
 # Paths are as long as they can be, and at each step only the last name is safe.
 sites = [f"s{n:03}" for n in range(200)]
