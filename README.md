@@ -112,6 +112,16 @@ after `At the same time:`. Traffic may loop or be lost until all of those are do
 describes from the start: any other site, link or uplink is already down, and a new site is dark until
 its visit. `--strict` governs only the new tables.
 
+**Don't rename a working site.** The file can't tell a rename from a move, so the old name counts as
+retired and the new one as dark until its visit. The listed order can then cut off that site's villages,
+and any that depend on it. Keep the old name, and put the new one in a note, as in
+`note school Now called Shala.` Whenever a run both retires a site and adds one, this follows
+`Cards to reprint`, and the exit code is still 0:
+
+    Warning: if a working site was only renamed, this order can cut off its villages. Keep its old name.
+
+A rename may get no warning if a name is reused, as when two sites swap theirs.
+
 OLD's settings have to be one whole edition, as it was written. If a file is missing, malformed, edited
 or from another edition, nothing is written. Comments, spacing, line endings and files that don't end in
 `.conf` don't matter. OLD is never altered, so the new folder can't be inside it.

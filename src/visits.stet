@@ -173,7 +173,16 @@ pub fn text(plan: Plan, earlier: OldFolder, first: Site? = none) -> Text {
   lines.push("No visit needed: {listed(unvisited.map(site => plan.valley.sites[site].name))}")
   lines.push("Retired: {listed(change.retired)}")
   lines.push("Cards to reprint: {listed(reprinted.map(site => plan.valley.sites[site].name))}")
-  lines.join("\n") + "\n"
+  lines.join("\n") + "\n" + warnings(change)
+}
+
+fn warnings(change: Changeover) -> Text {
+  var text = ""
+  if not change.retired.is_empty() and change.sites().any(site => change.is_new(site)) {
+    text.add("{rename_warning}\n")
+  }
+
+  text
 }
 
 fn steps(change: Changeover, visits: Visits) -> List<Text> {

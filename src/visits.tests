@@ -105,3 +105,10 @@ test "a new site is marked in its own step, and in the last one" {
   expect steps(change, Visits { in_turn: [0], together: [1, 2] })
     == ["a (new)", "At the same time: b, c (new)"]
 }
+
+test "retiring one site and adding another gives a warning, but a change of case doesn't" {
+  folder = folder_of(plan_from("a b", "gateway a"))
+  expect text(plan_from("a c", "gateway a"), folder).lines().last() == rename_warning
+  sites = each("a", "a b c", "a B", "a b\u{200d} c")
+  expect not text(plan_from(sites, "gateway a"), folder).contains("Warning")
+}
