@@ -671,3 +671,36 @@ test "renaming a working site gives the same order, and a warning" with scenario
     Warning: if a working site was only renamed, this order can cut off its villages. Keep its old name.
     """)
 }
+
+const two_spurs = "site g\nsite a\nsite b\ngateway g\nlink g a 90%\nlink g b 90%\n"
+
+fn expect_mistakes(serves: Str, mistakes: [Str]) {
+  with_tool(() => {
+    write_file("valley.txt", two_spurs + serves)
+    expect_refusal("valley.txt out", 1, mistakes.join("\nrelays: "))
+  })
+}
+
+test "wards that share a name's start aren't taken for one village" with scenarios {
+  advice = "since it has no letter: write each name in full, as in \"Ward 1, Ward 2\""
+  expect_mistakes("serves a Kot Ward 1,2\nserves b Tal Ward 1,2\n", [
+    "valley.txt:7: \"2\" can't name a village, {advice}",
+    "valley.txt:8: \"2\" can't name a village, {advice}",
+  ])
+}
+
+test "a comma inside brackets doesn't make two half names" with scenarios {
+  advice =
+    "since its ( and ) don't pair up: write each name in full, as in \"Tal (upper), Tal (lower)\""
+  expect_mistakes("serves b Kot\nserves a Tal (upper, lower)\n", [
+    "valley.txt:8: \"Tal (upper\" can't name a village, {advice}",
+    "valley.txt:8: \"lower)\" can't name a village, {advice}",
+  ])
+}
+
+test "a full stop after a list doesn't make a second village" with scenarios {
+  stop = each(".", "।")
+  expect_mistakes("serves a Kot, Tal{stop}\nserves b Tal\n", [
+    "valley.txt:7: \"Tal{stop}\" can't name a village: write it without the \"{stop}\" at its end",
+  ])
+}
