@@ -113,3 +113,49 @@ test "an invisible character never makes a new name" {
     expect mistakes_in(sample + "\n" + line.replace("_", "{c}")).map(mistake => mistake.0) == [8]
   }
 }
+
+table Piece | text: Str | is_letter: Bool = false {
+  latin     | "Tal"     | true
+  nepali    | "वडा"     | true
+  tibetan   | "དགོན"     | true
+  chinese   | "吉"      | true
+  number    | "2"
+  numeral   | "३"
+  vowel     | "\u{93e}"
+  dash      | "-"
+  open      | "("
+  close     | ")"
+  stop      | "."
+  danda     | "।"
+  space     | " "
+  joiner    | "\u{200d}"
+}
+
+// Goes by the pieces that a reader would see, and not by the parser's idea of the text.
+fn is_whole_name(pieces: [Piece]) -> Bool {
+  seen = pieces.filter(piece => piece is not :space | :joiner)
+  seen.any(piece => piece.is_letter)
+    and seen.count(piece => piece is :open) == seen.count(piece => piece is :close)
+    and seen[seen.size - 1] is not :stop | :danda
+}
+
+fn spelled(pieces: [Piece]) -> Text { pieces.map(piece => piece.text).join("") }
+
+test "a list of villages is accepted exactly when each is a whole name" (
+  first: List<Piece>,
+  second: List<Piece>,
+) {
+  names: List<List<Piece>> = each([first], [first + [:latin], [Piece.nepali] + second])
+  list = names.map(name => spelled(name)).join(each(",", "\u{60c}"))
+  lines = mistakes_in("{sample}\nserves ridge {list}").map(mistake => mistake.0)
+  expect lines == List.filled(names.count(name => not is_whole_name(name)), some(8))
+}
+
+test "an invisible character never hides a slip in a village's name" {
+  name = each("2_", "Tal._", "Tal। _")
+  for c in invisible_chars() {
+    expect mistakes_in(sample + "\nserves ridge " + name.replace("_", "{c}"))
+        .map(mistake => mistake.0)
+      == [8]
+  }
+}
