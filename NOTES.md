@@ -44,6 +44,8 @@ None.
   `internet`.
 - Villages are separated by `,`, or by the comma of Urdu, Chinese or Newa. Any other mark, such as `;`
   or Tibetan's `།`, is part of a name.
+- Each village's name that's a mistake is listed, even if a line has several. Invisible characters don't
+  count, so one can't stand for a letter or hide a last `.`.
 - A repeated site or link is a mistake, and so is a link from a site to itself. A repeated `gateway` or
   `serves` isn't.
 - A comment starts with `#` at the start of a line, or with a `#` that stands alone. On a `serves` or

@@ -46,6 +46,11 @@ be read, and 3 if the folder can't be written.
 A comment starts with `#`. It can't follow a `serves` or a `note`, so put it on a line of its own there.
 Write a numbered name with no space after the `#`, as in `Ward #3`.
 
+Every comma in a `serves` starts a new village, so write each name in full: `Ward 1, Ward 2`, and not
+`Ward 1,2`. A village's name is a mistake if it has no letter of any script, has unequal numbers of `(`
+and `)`, or ends in `.` or `।`. `Tal (upper)`, `Ward No. 4` and `वडा ३` are all good. **Other slips can't
+be caught,** and can make a card wrong. If you write both `वडा ३` and `वडा 3`, they count as two villages.
+
 ## Read the results
 
 These lines are from settings/clinic.conf:

@@ -70,9 +70,11 @@ fn words_before_comment(line: Str) -> List<Str> {
 
 // Two names mean the same site or village if they have the same key. It leaves out case, and the
 // characters that can't be seen, such as the joiners that some keyboards add.
-pub fn name_key(name: Str) -> Text {
+pub fn name_key(name: Str) -> Text { unicode.name_key(as_seen(name)) }
+
+fn as_seen(name: Str) -> Text {
   visible = unicode.split_where(name, unicode.is_default_ignorable).join("")
-  unicode.name_key(unicode.words(visible).join(" "))
+  unicode.words(visible).join(" ")
 }
 
 // A site's name becomes the name of its files, and a single word in the settings.
@@ -121,6 +123,23 @@ fn village_names(list: Str) -> List<Text> {
   }
 
   names
+}
+
+// A stray comma or full stop makes a village that doesn't exist, and so a wrong card. If this name
+// shows such a slip, says how to mend it.
+pub fn slip_in_village(name: Str) -> Text? {
+  seen = as_seen(name)
+  refusal = "\"{name}\" can't name a village"
+  if not seen.chars.any(unicode.is_letter) {
+    return "{refusal}, since it has no letter: write each name in full, as in \"Ward 1, Ward 2\""
+  }
+
+  if seen.count("(") != seen.count(")") {
+    return "{refusal}, since its ( and ) don't pair up: write each name in full, as in \"Tal (upper), Tal (lower)\""
+  }
+
+  stop = try [".", "।"].first_where(mark => seen.ends_with(mark))
+  "{refusal}: write it without the \"{stop}\" at its end"
 }
 
 // Besides ASCII's, these are the commas of Urdu, Chinese (which has two) and Newa.

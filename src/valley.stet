@@ -75,7 +75,14 @@ fn read_lines(text: Str) -> List<Line> {
       continue
     }
 
-    if parsed is some(statement) { lines.push(Line { number: index + 1, statement }) }
+    statement = parsed else continue
+    if statement is :serves(_, villages) {
+      for message in villages.filter_map(name => statements.slip_in_village(name)) {
+        mistakes.push(Mistake { line: index + 1, message })
+      }
+    }
+
+    lines.push(Line { number: index + 1, statement })
   }
 
   if not mistakes.is_empty() { fail Invalid { mistakes } }

@@ -159,3 +159,8 @@ test "an invisible character never hides a slip in a village's name" {
       == [8]
   }
 }
+
+test "brackets, numbers and a full stop can all be part of a village's name" {
+  name = each("Tal (upper)", "Ward #3", "Ward No. 4", "वडा ३", "དགོན་པ།")
+  expect parse("{sample}\nserves ridge {name}").villages.any(village => village.name == name)
+}
