@@ -76,6 +76,11 @@ fn save(plan: Plan, edition: Str, itinerary: Text?, folder: Path) {
   claim before settings_file.text(source, label, _) { source == plan and label == edition }
   claim before card.text(source, label, _) { source == plan and label == edition }
 
+  // A strict folder says so, for the next run to read.
+  claim if succeeds and plan.caution is :any_faults {
+    file_trees.TreeWriter.add_file(name: "strict.txt") returned _
+  }
+
   options = system.TreeOptions {
     max_total_bytes: Size.largest(),
     mode: 0o666,

@@ -166,10 +166,12 @@ def check_summary(tables, printed):
     )
 
 
-def check_set(valley, folder, printed):
-    """Each site has its own two files, and they all carry the edition that was printed."""
+def check_set(valley, folder, printed, is_strict):
+    """Each site has its own two files, and they all carry the edition that was printed. The only other
+    file says that the edition is strict."""
     edition = re.search(r"edition ([0-9a-f]{8})\.", printed)[1]
     files = read_files(folder)
+    assert files.pop("strict.txt", None) == ("This edition was written with --strict.\n" if is_strict else None)
     assert len(files) == 2 * len(valley.links)
     for site in valley.links:
         assert f"\nrelay {site}\nedition {edition}\n" in files[f"settings/{site}.conf"], site
@@ -196,7 +198,7 @@ def check(seed, size, extra_links, may_split, is_strict):
         check_table(valley, table, targets, is_strict)
     check_cards(valley, tables, folder)
     check_summary(tables, printed)
-    check_set(valley, folder, printed)
+    check_set(valley, folder, printed, is_strict)
 
     # The order of the file's lines never changes a table.
     run(rng, valley, f"{folder}-again", options)

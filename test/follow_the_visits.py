@@ -14,6 +14,7 @@ from pathlib import Path
 RENAME_WARNING = (
     "Warning: if a working site was only renamed, this order can cut off its villages. Keep its old name."
 )
+STRICT_WARNING = "Warning: the old edition was written with --strict, and this one wasn't."
 
 
 @dataclass
@@ -118,7 +119,7 @@ def harms(valley, before, after):
     return [harm for harm, cases in found.items() if cases]
 
 
-def expected_visits(valley, old_files, new_files, tally, first=None):
+def expected_visits(valley, old_files, new_files, drops_strict, tally, first=None):
     """Returns the lines of visits.txt, or None if visiting `first` would do harm."""
     old, new = read_tables(old_files), read_tables(new_files)
     held = {site: old[site] for site in valley.sites if site in old}
@@ -160,6 +161,7 @@ def expected_visits(valley, old_files, new_files, tally, first=None):
     outdated = {site for site in new if card(old_files, site) != card(new_files, site)}
     retired, added = old.keys() - new.keys(), new.keys() - old.keys()
     tally["retires", bool(retired), "adds", bool(added)] += 1
+    tally["both warnings"] += bool(retired and added and drops_strict)
     return [
         f"Visits from edition {edition(old_files)} to {edition(new_files)}:",
         *(f"{n + 1}. {step}" for n, step in enumerate(steps)),
@@ -167,12 +169,13 @@ def expected_visits(valley, old_files, new_files, tally, first=None):
         f"Retired: {listed(retired)}",
         f"Cards to reprint: {listed(outdated | set(visited))}",
         *([RENAME_WARNING] if retired and added else []),
+        *([STRICT_WARNING] if drops_strict else []),
     ]
 
 
-def check_first(valley, folder, options, first, old_files, usual_files):
+def check_first(valley, folder, options, first, old_files, usual_files, drops_strict):
     """Compares a run that has --first with the model and the usual run, and says how it went."""
-    expected = expected_visits(valley, old_files, usual_files, Counter(), first)
+    expected = expected_visits(valley, old_files, usual_files, drops_strict, Counter(), first)
     try:
         printed = run(valley, folder, *options, "--first", first.upper())
     except subprocess.CalledProcessError as refusal:
@@ -189,15 +192,18 @@ def check_first(valley, folder, options, first, old_files, usual_files):
 def check(seed, tally):
     rng = random.Random(seed)
     earlier, valley = generate(rng, 2 + seed % 9)
-    run(earlier, f"old-{seed}", *rng.choice([[], [], ["--strict"]]))
+    old_options = rng.choice([[], [], ["--strict"]])
+    run(earlier, f"old-{seed}", *old_options)
     old_files = read_files(f"old-{seed}")
     options = ["--from", f"old-{seed}", *rng.choice([[], [], ["--strict"]])]
     printed = run(valley, f"new-{seed}", *options)
     new_files = read_files(f"new-{seed}")
-    expected = expected_visits(valley, old_files, new_files, tally)
+    drops_strict = "--strict" in old_options and "--strict" not in options
+    expected = expected_visits(valley, old_files, new_files, drops_strict, tally)
     assert new_files["visits.txt"].splitlines() == printed.splitlines()[2:] == expected, seed
     for first in rng.sample(valley.sites, min(len(valley.sites), 2)):
-        tally[check_first(valley, f"first-{seed}-{first}", options, first, old_files, new_files)] += 1
+        folder = f"first-{seed}-{first}"
+        tally[check_first(valley, folder, options, first, old_files, new_files, drops_strict)] += 1
     assert read_files(f"old-{seed}") == old_files, seed
 
 
@@ -216,7 +222,7 @@ tally = Counter()
 for seed in range(400):
     check(seed, tally)
 print(tally)
-assert all(tally[case] > 0 for case in ["safe", "route", "loop", "village", "together"])
+assert all(tally[case] > 0 for case in ["safe", "route", "loop", "village", "together", "both warnings"])
 assert all(tally[f"first {case}"] > 0 for case in ["refused", "moved up", "changes nothing"])
 assert all(tally["retires", a, "adds", b] > 0 for a, b in product([False, True], repeat=2))
 
