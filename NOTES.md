@@ -18,8 +18,10 @@ None.
 9. OLD, the folder that `--from` names, is never altered.
 10. `--first` changes only the order of the visits, never who is visited or what table they get.
 11. No visit moves up the list unless `--first` asks for it.
-12. The visits warn of a rename exactly when the run both retires a site and adds one. The warning is in
-    visits.txt as well as printed.
+12. The visits warn of a rename exactly when the run both retires a site and adds one. They warn about
+    `--strict` exactly when OLD has strict.txt and the option isn't given. Each warning is in visits.txt
+    as well as printed, and never changes the settings, the cards, the edition or the steps.
+13. A folder has strict.txt exactly when it was written with `--strict`.
 
 ## Other rules that a user would notice
 - The rule for a backup is stricter than the spec's. If two relays prefer the same neighbor, only one

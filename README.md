@@ -70,7 +70,8 @@ A backup is safe if its own best path avoids the relay that uses it, and if traf
 back through other relays' backups while the preferred neighbor is dark. That rules out loops when any
 one site, link or uplink fails. **If several fail at once, backups can still loop.** Add `--strict` to
 rule that out too. It lists only backups that are nearer to the destination, so there are fewer, and
-one dark site may cut off more villages.
+one dark site may cut off more villages. A folder that's written with `--strict` also gets
+**strict.txt**, which says so.
 
 A backup always covers the loss of the link, but its path may still need the preferred neighbor. So go by
 that neighbor's card to see who loses service when it's dark.
@@ -127,9 +128,16 @@ and any that depend on it. Keep the old name, and put the new one in a note, as 
 
 A rename may get no warning if a name is reused, as when two sites swap theirs.
 
+**Give `--strict` on every run if you want to keep it.** If OLD has a strict.txt and the option is left
+out, the visits end with this line, even if no table changes. The exit code is still 0.
+
+    Warning: the old edition was written with --strict, and this one wasn't.
+
+A strict folder from before there was a strict.txt still works as OLD, but gets no warning.
+
 OLD's settings have to be one whole edition, as it was written. If a file is missing, malformed, edited
 or from another edition, nothing is written. Comments, spacing, line endings and files that don't end in
-`.conf` don't matter. OLD is never altered, so the new folder can't be inside it.
+`.conf` don't matter to that. OLD is never altered, so the new folder can't be inside it.
 
 ## Choose the first visit
 
@@ -221,7 +229,7 @@ describes, and that nothing else fails during the visits.
 Reading OLD, checking that it's one whole edition, matching and sorting names, finding the new and retired
 sites, and writing out the steps and the three lists under them are only tested. So are finding the site
 that `--first` names, that a refusal writes nothing, and that the option leaves the settings, the cards
-and the lists as they are. test/follow_the_visits.py compares visits.txt with a slow model on 400
+and the lists as they are. test/follow_the_visits.py compares visits.txt with a slow model on 450
 generated changes, with and without `--first`.
 
 **The folder**

@@ -33,6 +33,9 @@ table Exit       | code: u8 {
   cannot_write   | 3
 }
 
+// A folder has this file if it was written with --strict.
+const strict_file = "strict.txt"
+
 // Files are only written as one whole folder, which is synced and never replaces another's files.
 claim never uses files except [
   io.read_text,
@@ -76,9 +79,13 @@ fn save(plan: Plan, edition: Str, itinerary: Text?, folder: Path) {
   claim before settings_file.text(source, label, _) { source == plan and label == edition }
   claim before card.text(source, label, _) { source == plan and label == edition }
 
-  // A strict folder says so, for the next run to read.
+  // A strict folder says so, for the next run to read, and no other does.
   claim if succeeds and plan.caution is :any_faults {
-    file_trees.TreeWriter.add_file(name: "strict.txt") returned _
+    file_trees.TreeWriter.add_file(name: strict_file) returned _
+  }
+
+  claim if plan.caution is :one_fault {
+    file_trees.TreeWriter.add_file(name: strict_file) never called
   }
 
   options = system.TreeOptions {
@@ -97,23 +104,29 @@ fn save(plan: Plan, edition: Str, itinerary: Text?, folder: Path) {
     }
 
     if itinerary is some(text) { tree.add_file("visits.txt", fill: add => add(text)) }
+    if plan.caution is :any_faults {
+      tree.add_file(strict_file, fill: add => add("This edition was written with --strict.\n"))
+    }
   })
 }
 
 fn read_old(folder: Path) -> OldFolder {
+  top_names = io.list_names(folder)
+
   // A folder that can be read but has no settings is just not a whole edition.
-  names = if io.list_names(folder).has("settings") {
-    io.list_names("{folder}/settings")
-  } else {
-    []
-  }
+  names = if top_names.has("settings") { io.list_names("{folder}/settings") } else { [] }
 
   // Bytes that aren't UTF-8 do no harm in a comment, and make any other line malformed.
   files = names
     .filter(name => name.ends_with(edition.extension))
     .map(name => File { name, text: io.read("{folder}/settings/{name}").utf8_lossy() })
 
-  var found = OldFolder { edition: edition.parse(files), cards: Map() }
+  var found = OldFolder {
+    edition: edition.parse(files),
+    cards: Map(),
+    is_strict: top_names.has(strict_file),
+  }
+
   for site in found.edition.sites {
     if read_card(folder, site.name) is some(contents) { found.cards[site.name] = contents }
   }

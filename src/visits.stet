@@ -7,10 +7,11 @@ import ./mixed { finishing_is_safe, is_finished, is_safe_step, is_safe_visit }
 import ./plan { Plan }
 
 const rename_warning = "Warning: if a working site was only renamed, this order can cut off its villages. Keep its old name."
+const strict_warning = "Warning: the old edition was written with --strict, and this one wasn't."
 
 // What the relays were last set up from. `cards` has the cards that are there, by their sites'
 // names.
-pub data OldFolder { edition: Edition, cards: Map<Text, List<u8>> }
+pub data OldFolder { edition: Edition, cards: Map<Text, List<u8>>, is_strict: Bool }
 
 // `together` is the last step, for the relays that are left when no single visit is safe.
 pub data Visits { in_turn: List<Site>, together: List<Site> }
@@ -164,6 +165,10 @@ pub fn text(plan: Plan, earlier: OldFolder, first: Site? = none) -> Text {
     result.contains(rename_warning)
   }
 
+  claim if succeeds and earlier.is_strict and plan.caution is :one_fault {
+    result.ends_with("{strict_warning}\n")
+  }
+
   change = Changeover(plan, earlier.edition)
   var lines: List<Text> = ["Visits from edition {earlier.edition.label} to {plan.edition()}:"]
   for at, step in steps(change, order(change, first)) { lines.push("{at + 1}. {step}") }
@@ -173,15 +178,18 @@ pub fn text(plan: Plan, earlier: OldFolder, first: Site? = none) -> Text {
   lines.push("No visit needed: {listed(unvisited.map(site => plan.valley.sites[site].name))}")
   lines.push("Retired: {listed(change.retired)}")
   lines.push("Cards to reprint: {listed(reprinted.map(site => plan.valley.sites[site].name))}")
-  lines.join("\n") + "\n" + warnings(change)
+  lines.join("\n") + "\n" + warnings(change, earlier)
 }
 
-fn warnings(change: Changeover) -> Text {
+fn warnings(change: Changeover, earlier: OldFolder) -> Text {
+  claim if may_hide_a_rename(change) { result.starts_with(rename_warning) }
+
   var text = ""
   if not change.retired.is_empty() and change.sites().any(site => change.is_new(site)) {
     text.add("{rename_warning}\n")
   }
 
+  if earlier.is_strict and change.plan.caution is :one_fault { text.add("{strict_warning}\n") }
   text
 }
 

@@ -67,7 +67,11 @@ fn folder_of(plan: Plan) -> OldFolder {
     cards[site.name] = card.text(plan, plan.edition(), relay).into_bytes()
   }
 
-  OldFolder { edition: edition.parse(settings_of(plan)), cards }
+  OldFolder {
+    edition: edition.parse(settings_of(plan)),
+    cards,
+    is_strict: plan.caution is :any_faults,
+  }
 }
 
 test "with no visits there are no numbered lines, and an empty list says none" {
@@ -111,4 +115,10 @@ test "retiring one site and adding another gives a warning, but a change of case
   expect text(plan_from("a c", "gateway a"), folder).lines().last() == rename_warning
   sites = each("a", "a b c", "a B", "a b\u{200d} c")
   expect not text(plan_from(sites, "gateway a"), folder).contains("Warning")
+}
+
+test "the warning about --strict comes after the one about renaming" {
+  folder = OldFolder { ..folder_of(plan_from("a b", "gateway a")), is_strict: true }
+  expect text(plan_from("a c", "gateway a"), folder).lines().last_items(3)
+    == ["Cards to reprint: a, c", rename_warning, strict_warning]
 }

@@ -50,6 +50,14 @@ def generate(rng, size):
     return valley(links, gateways), valley(changed, moved)
 
 
+def rename(valley, site):
+    def spelled(sites):
+        return [f"{name}x" if name == site else name for name in sites]
+
+    links = {tuple(spelled(pair)): quality for pair, quality in valley.links.items()}
+    return Valley(spelled(valley.sites), links, spelled(valley.gateways), list(map(spelled, valley.villages)))
+
+
 def run(valley, folder, *options):
     lines = [f"site {site}" for site in valley.sites]
     lines += [f"gateway {site}" for site in valley.gateways]
@@ -189,9 +197,11 @@ def check_first(valley, folder, options, first, old_files, usual_files, drops_st
     return "first changes nothing" if files == usual_files else "first moved up"
 
 
-def check(seed, tally):
+def check(seed, tally, renames):
     rng = random.Random(seed)
     earlier, valley = generate(rng, 2 + seed % 9)
+    if renames:
+        valley = rename(valley, rng.choice(valley.sites))
     old_options = rng.choice([[], [], ["--strict"]])
     run(earlier, f"old-{seed}", *old_options)
     old_files = read_files(f"old-{seed}")
@@ -219,8 +229,8 @@ def check_size(name, earlier, valley):
 
 
 tally = Counter()
-for seed in range(400):
-    check(seed, tally)
+for seed in range(450):
+    check(seed, tally, renames=seed >= 400)
 print(tally)
 assert all(tally[case] > 0 for case in ["safe", "route", "loop", "village", "together", "both warnings"])
 assert all(tally[f"first {case}"] > 0 for case in ["refused", "moved up", "changes nothing"])
