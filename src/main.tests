@@ -762,3 +762,46 @@ test "whatever OLD's strict.txt holds, it gives the warning, even with no visits
     expect run_command("--strict --from old pair kept").stdout.ends_with("Cards to reprint: none\n")
   })
 }
+
+test "an OLD that a Mac copied to a memory stick is read as usual" with scenarios {
+  with_tool(() => {
+    write_file("earlier", example)
+    write_file(
+      "now",
+      example + "gateway clinic\nserves pass Tal (upper), Ward #3, Ward No. 4, वडा ३\n",
+    )
+    expect run_command("earlier old").exit_code == 0
+    for name in ["settings/._clinic.conf", "settings/._dam.conf", "cards/._dam.txt"] {
+      write_file("old/{name}", "Mac OS X\nATTR com.apple.quarantine\n")
+    }
+
+    expect run_command("--from old now out") == CommandResult {
+      stdout: """
+        Wrote the settings and repair cards for 7 sites, edition a8656115.
+        Routes: 26 with a backup, 23 with no safe backup, 0 unreachable.
+        Visits from edition 985872e5 to a8656115:
+        1. clinic
+        2. dam
+        3. pass
+        4. ridge
+        5. school
+        No visit needed: bazaar, gompa
+        Retired: none
+        Cards to reprint: bazaar, clinic, dam, pass, ridge, school
+
+        """,
+    }
+  })
+}
+
+test "any other stray .conf in OLD is refused" with scenarios {
+  with_old(() => {
+    name = each("_a.conf", "a.old.conf")
+    write_file("old/settings/{name}", text_of("old/settings/a.conf"))
+    expect_refusal(
+      "--from old pair out",
+      1,
+      "old isn't one whole edition: {name} has the settings of a",
+    )
+  })
+}
