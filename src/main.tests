@@ -805,3 +805,18 @@ test "any other stray .conf in OLD is refused" with scenarios {
     )
   })
 }
+
+test "no hidden file in OLD changes a run, wherever it is and whatever it holds" (
+  contents: List<u8>?,
+) with scenarios {
+  with_old(() => {
+    usual = run_command("--from old pair usual")
+    for folder in ["old", "old/settings", "old/cards"] {
+      for name in [".conf", ".a.conf", "._b.conf", "..c.conf", "._a.txt", "._strict.txt"] {
+        write_file("{folder}/{name}", contents else text_of("old/settings/a.conf").into_bytes())
+      }
+    }
+
+    expect run_command("--from old pair out") == usual
+  })
+}
