@@ -55,9 +55,9 @@ None.
 - The file is UTF-8, and its lines end with LF or CR LF. Any other line break inside a line is a mistake,
   even in a comment.
 - An empty folder has to be given by its own name. `.` and a link to a folder are refused.
-- OLD's settings are the `.conf` files directly in OLD/settings. Each has to be named after its relay,
-  and keep its lines in their order. A `#` anywhere starts a comment there, and a byte-order mark is
-  ignored.
+- OLD's settings are the `.conf` files directly in OLD/settings, unless their names start with `.`. Each
+  has to be named after its relay, and keep its lines in their order. A `#` anywhere starts a comment
+  there, and a byte-order mark is ignored.
 - An OLD that can be read but has no settings isn't a whole edition, so the exit code is 1. A card that's
   there but can't be read gives 2.
 - A FOLDER inside OLD is refused with exit code 3, since it would alter OLD.

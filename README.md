@@ -137,7 +137,9 @@ A strict folder from before there was a strict.txt still works as OLD, but gets 
 
 OLD's settings have to be one whole edition, as it was written. If a file is missing, malformed, edited
 or from another edition, nothing is written. Comments, spacing, line endings and files that don't end in
-`.conf` don't matter to that. OLD is never altered, so the new folder can't be inside it.
+`.conf` don't matter to that. A file whose name starts with `.`, such as the `._clinic.conf` that a Mac
+leaves on a memory stick, is ignored, but any other stray `.conf` in settings/ is refused. OLD is never
+altered, so the new folder can't be inside it.
 
 ## Choose the first visit
 

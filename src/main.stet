@@ -116,9 +116,10 @@ fn read_old(folder: Path) -> OldFolder {
   // A folder that can be read but has no settings is just not a whole edition.
   names = if top_names.has("settings") { io.list_names("{folder}/settings") } else { [] }
 
-  // Bytes that aren't UTF-8 do no harm in a comment, and make any other line malformed.
+  // Hidden files, such as a Mac's ._clinic.conf, are no relay's. Bytes that aren't UTF-8 do no harm
+  // in a comment, and make any other line malformed.
   files = names
-    .filter(name => name.ends_with(edition.extension))
+    .filter(name => name.ends_with(edition.extension) and not name.starts_with("."))
     .map(name => File { name, text: io.read("{folder}/settings/{name}").utf8_lossy() })
 
   var found = OldFolder {
