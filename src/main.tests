@@ -820,3 +820,28 @@ test "no hidden file in OLD changes a run, wherever it is and whatever it holds"
     expect run_command("--from old pair out") == usual
   })
 }
+
+test "a second --first isn't taken in place of the first" with scenarios {
+  with_tool(() => {
+    write_file("earlier", example)
+    write_file("now", example + "gateway clinic")
+    expect run_command("earlier old").exit_code == 0
+    expect_refusal(
+      "--from old --first dam --first pass now out",
+      2,
+      "--first was given twice (see --help)",
+    )
+  })
+}
+
+test "any option that's given twice writes nothing, even with the same value" with scenarios {
+  with_old(() => {
+    expect run_command("other second").exit_code == 0
+    again = each("--strict", "--from old", "--from=second", "--first c", "--first=a")
+    expect_refusal(
+      "--strict --from old --first c grown out {again}",
+      2,
+      "{again.replace("=", " ").cut(' ').0} was given twice (see --help)",
+    )
+  })
+}
