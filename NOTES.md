@@ -54,6 +54,7 @@ None.
   `note` line, a `#` that stands alone is a mistake. In a village's name, a digit has to follow a `#`.
 - The file is UTF-8, and its lines end with LF or CR LF. Any other line break inside a line is a mistake,
   even in a comment.
+- `--help` prints the help and exits with 0, even if it's given twice.
 - An empty folder has to be given by its own name. `.` and a link to a folder are refused.
 - OLD's settings are the `.conf` files directly in OLD/settings, unless their names start with `.`. Each
   has to be named after its relay, and keep its lines in their order. A `#` anywhere starts a comment

@@ -22,8 +22,8 @@ so [plan the visits](#plan-the-visits-after-a-change) when you change edition, a
 next time.
 
 The exit code is 1 for mistakes in the valley's file, which are listed with their lines, or an OLD that
-isn't one whole edition. It's 2 for a wrong command line, a `--first` that's refused or a file that can't
-be read, and 3 if the folder can't be written.
+isn't one whole edition. It's 2 for a wrong command line, such as one that gives an option twice, a
+`--first` that's refused or a file that can't be read, and 3 if the folder can't be written.
 
 ## Describe a valley
 

@@ -152,8 +152,19 @@ fn report_mistakes(file: Str, invalid: Invalid) -> u8 {
   Exit.invalid_valley.code
 }
 
+// `reject_repeats` only covers the options that take a value. Any argument after -- is an operand.
+fn repeats_strict() -> Bool {
+  arguments = Env.args()
+  end = arguments.find_where(argument => argument == "--") else arguments.size
+  arguments[..end].count(argument => argument == "--strict") > 1
+}
+
 fn main() -> u8 {
-  options = cli.read<Options>("relays") catch e { return cli.report(e) }
+  options = cli.read<Options>("relays", reject_repeats: true) catch e { return cli.report(e) }
+  if repeats_strict() {
+    return cli.report(cli.invalid("relays", "--strict was given twice"))
+  }
+
   file = options.valley.path()
   text = io.read_text(file) catch e { return report(:cannot_read, "{e}") }
   described = valley.parse(text) catch e { return report_mistakes(file.display(), e) }

@@ -845,3 +845,10 @@ test "any option that's given twice writes nothing, even with the same value" wi
     )
   })
 }
+
+test "a folder that's named --strict isn't a repeat" with scenarios {
+  with_tool(() => {
+    expect run_command("--strict pair -- --strict").exit_code == 0
+    expect read_file("--strict/strict.txt") is not none
+  })
+}
