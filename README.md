@@ -15,11 +15,11 @@ This prints:
     Wrote the settings and repair cards for 7 sites, edition 985872e5.
     Routes: 24 with a backup, 25 with no safe backup, 0 unreachable.
 
-The folder has to be new or empty, so old and new settings are never mixed. Every file in it has the
-same *edition*, a code that's worked out from all the relays' tables. Two different sets of tables have
-about one chance in four billion of sharing one. **Tables from different editions can loop together,**
-so [plan the visits](#plan-the-visits-after-a-change) when you change edition, and keep the folder for
-next time.
+The folder has to be new or empty, so old and new settings are never mixed. All its settings and cards
+have the same *edition*, a code that's worked out from all the relays' tables. Two different sets of
+tables have about one chance in four billion of sharing one. **Tables from different editions can loop
+together,** so [plan the visits](#plan-the-visits-after-a-change) when you change edition, and keep the
+folder for next time.
 
 The exit code is 1 for mistakes in the valley's file, which are listed with their lines, or an OLD that
 isn't one whole edition. It's 2 for a wrong command line, such as one that gives an option twice, a
@@ -136,10 +136,10 @@ out, the visits end with this line, even if no table changes. The exit code is s
 A strict folder from before there was a strict.txt still works as OLD, but gets no warning.
 
 OLD's settings have to be one whole edition, as it was written. If a file is missing, malformed, edited
-or from another edition, nothing is written. Comments, spacing, line endings and files that don't end in
-`.conf` don't matter to that. A file whose name starts with `.`, such as the `._clinic.conf` that a Mac
-leaves on a memory stick, is ignored, but any other stray `.conf` in settings/ is refused. OLD is never
-altered, so the new folder can't be inside it.
+or from another edition, nothing is written. Comments, spacing and line endings don't matter. Nor do files
+in settings/ that don't end in `.conf`, or whose names start with `.`, such as the `._clinic.conf` that a
+Mac leaves on a memory stick. Any other stray `.conf` there is refused. OLD is never altered, so the new
+folder can't be inside it.
 
 ## Choose the first visit
 
@@ -227,12 +227,15 @@ describes, and that nothing else fails during the visits.
   safely go next, though another order of the earlier steps might have avoided that.
 - With or without `--first`, a relay gets exactly one visit if its destinations, hops or backups have
   changed, and otherwise none. So after the last step, every relay holds its new table.
+- The text of the visits has the warning about renaming whenever a site is retired and another is new. It
+  ends with the one about `--strict` whenever OLD was found to be strict and the new tables aren't.
 
 Reading OLD, checking that it's one whole edition, matching and sorting names, finding the new and retired
 sites, and writing out the steps and the three lists under them are only tested. So are finding the site
 that `--first` names, that a refusal writes nothing, and that the option leaves the settings, the cards
-and the lists as they are. test/follow_the_visits.py compares visits.txt with a slow model on 450
-generated changes, with and without `--first`.
+and the lists as they are. It's also only tested that OLD's strict.txt is found, that neither warning
+appears at other times, and that the same text is printed and saved. test/follow_the_visits.py compares
+visits.txt with a slow model on 450 generated changes, with and without `--first`.
 
 **The folder**
 
@@ -240,6 +243,7 @@ generated changes, with and without `--first`.
   to replace one that has files. All the settings and cards are made from the same tables, and are
   given their edition.
 - With `--from`, that call is only made after a check has found the new folder to be outside OLD.
+- A folder that's saved is given a strict.txt exactly when `--strict` is given. Its one line is only tested.
 
 That the folder is then whole or absent is tested by simulated kills, power cuts and disk failures. That
 every site gets both files, each with its own text, is only tested. So is the edition: the tests make
@@ -248,12 +252,12 @@ every change to one hop or backup in a small valley, and compare 1,458 plans for
 **The rest**
 
 Reading the valley's file is only tested, except that every link, gateway and village is proved to
-refer to a site that exists. The summary and the warnings are only tested. test/follow_the_files.py,
-which shares no code with the program, forwards packets through the written settings of generated
-valleys, and checks the routes, the cards and the summary against what happens. Indexes and the sums of
-costs are checked at run time.
+refer to a site that exists. Refusing a repeated option, the summary and the warnings about the valley
+are only tested. test/follow_the_files.py, which shares no code with the program, forwards packets
+through the written settings of generated valleys, and checks the routes, the cards and the summary
+against what happens. Indexes and the sums of costs are checked at run time.
 
-A valley of 200 sites takes a second or less, or about 3 seconds if every site links to every other.
+A valley of 200 sites takes a second or less, or 3 to 6 seconds if every site links to every other.
 `--from` added under half a second to each one that we tried, even with every relay to visit. One of 1,000
 sites with a few links each takes up to about 20 seconds, depending on its shape and the computer, and
 minutes if every site links to every other.
