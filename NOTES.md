@@ -16,54 +16,56 @@ None.
 8. After the last step, every relay holds exactly its new table, and nobody has walked to a relay whose
    table didn't change.
 9. OLD, the folder that `--from` names, is never altered.
-10. `--first` changes only the order of the visits, never who is visited or what table they get.
-11. No visit moves up the list unless `--first` asks for it.
+10. A visit moves up the list only when `--first` asks for it. That option changes only the order, and
+    never who is visited or what table they get.
+11. A folder has strict.txt exactly when it was written with `--strict`.
 12. The visits warn of a rename exactly when the run both retires a site and adds one. They warn about
-    `--strict` exactly when OLD has strict.txt and the option isn't given. Each warning is in visits.txt
-    as well as printed, and never changes the settings, the cards, the edition or the steps.
-13. A folder has strict.txt exactly when it was written with `--strict`.
+    `--strict` exactly when OLD has strict.txt and the option isn't given. Each warning is both saved and
+    printed, and changes nothing else.
 
 ## Other rules that a user would notice
-- The rule for a backup is stricter than the spec's. If two relays prefer the same neighbor, only one
-  can have the other as its backup, since they'd loop while that neighbor is dark.
-- A link costs 100,000 divided by its quality in percent, rounded to the nearest whole number.
+
+### The valley's file
+- The file is UTF-8, and its lines end with LF or CR LF. Any other line break inside a line is a mistake,
+  even in a comment.
+- Names of sites and villages match whatever their case, and whatever invisible characters they have,
+  such as joiners.
+- A site's name has letters, digits, `_` and `-`, can't start with `-`, and can't be `internet`.
+- The commas of Urdu, Chinese and Newa separate villages, as `,` does. Any other mark, such as `;` or
+  Tibetan's `།`, is part of a name.
+- A line with a missing name or a misplaced `#` among its villages gets one message. Otherwise each
+  village's name that's a mistake gets its own. An invisible character can't stand for a letter or hide a
+  last `.`.
+- A repeated site or link is a mistake, and so is a link from a site to itself. A repeated `gateway` or
+  `serves` isn't.
+- A site with no links to a gateway still gets its files, with a warning. A village that never has
+  service gets a warning, and is on no card. A valley with no villages gets a warning too.
+
+### Paths and backups
 - Between equally cheap paths, a relay prefers the neighbor that's nearer to the destination, and then
   the one whose name comes first. The order of the file's lines never changes a table.
 - All uplinks count as equally good, and traffic between two sites never goes through the internet.
 - A gateway's backup for the internet is a neighbor whose best path leads to another gateway. With
   `--strict`, it can only be a gateway that it links to directly.
-- A backup that gets traffic through while the preferred neighbor is dark beats one that only covers a
-  lost link. Relays choose in turn, the farthest from the destination first, and each takes the
-  cheapest that's open to it then. So if only one of two relays can have the other, it's usually the
-  farther one.
+- Relays choose their backups in turn, the farthest from the destination first, and each takes the
+  cheapest that's open to it then. Backups that get traffic through while the preferred neighbor is dark
+  are chosen before those that only cover a lost link. So of two relays that prefer the same neighbor,
+  and can't both have the other as a backup, it's usually the farther one that does.
 - A backup costs the relay's link to it plus its own best path. Between equally cheap backups, and
   between equally distant relays that are waiting to choose, the name that comes first wins.
 - With `--strict`, of two equally distant relays, the one whose name comes first counts as nearer.
-- A site with no links to a gateway still gets its files, with a warning. A village that never has
-  service gets a warning, and is on no card. A valley with no villages gets a warning too.
-- Names of sites and villages match whatever their case, and whatever invisible characters they have,
-  such as joiners. A site's name has letters, digits, `_` and `-`, can't start with `-`, and can't be
-  `internet`.
-- Villages are separated by `,`, or by the comma of Urdu, Chinese or Newa. Any other mark, such as `;`
-  or Tibetan's `།`, is part of a name.
-- Each village's name that's a mistake is listed, even if a line has several. Invisible characters don't
-  count, so one can't stand for a letter or hide a last `.`.
-- A repeated site or link is a mistake, and so is a link from a site to itself. A repeated `gateway` or
-  `serves` isn't.
-- A comment starts with `#` at the start of a line, or with a `#` that stands alone. On a `serves` or
-  `note` line, a `#` that stands alone is a mistake. In a village's name, a digit has to follow a `#`.
-- The file is UTF-8, and its lines end with LF or CR LF. Any other line break inside a line is a mistake,
-  even in a comment.
+
+### The command line and the folders
 - `--help` prints the help and exits with 0, even if it's given twice.
 - An empty folder has to be given by its own name. `.` and a link to a folder are refused.
-- OLD's settings are the `.conf` files directly in OLD/settings, unless their names start with `.`. Each
-  has to be named after its relay, and keep its lines in their order. A `#` anywhere starts a comment
-  there, and a byte-order mark is ignored.
-- An OLD that can be read but has no settings isn't a whole edition, so the exit code is 1. A card that's
-  there but can't be read gives 2.
-- A FOLDER inside OLD is refused with exit code 3, since it would alter OLD.
+- Each settings file in OLD has to be named after its relay, and keep its lines in their order. A `#`
+  anywhere starts a comment there, and a byte-order mark is ignored.
+- An OLD that can be read but has no settings gives the exit code 1. A card that's there but can't be
+  read gives 2, and a FOLDER inside OLD gives 3.
+
+### The visits
 - A change to just the case or the invisible characters of a site's name needs no visit, though it makes
-  a new edition. Any other change of name retires one site and adds another.
+  a new edition.
 - Adding or retiring a site changes every relay's destinations, so every relay is visited.
 - Between visits, a relay drops traffic if its preferred way and its backup are both down. A new gateway
   doesn't use its uplink until its visit. Traffic for a retired site isn't a route.

@@ -43,8 +43,8 @@ isn't one whole edition. It's 2 for a wrong command line, such as one that gives
 | `serves SITE VILLAGE, …` | Villages that connect to the site. A village may be served by several, so give two villages of the same name different ones, such as Upper and Lower Deurali. |
 | `note SITE TEXT` | A line for the site's card. |
 
-A comment starts with `#`. It can't follow a `serves` or a `note`, so put it on a line of its own there.
-Write a numbered name with no space after the `#`, as in `Ward #3`.
+A comment starts with a `#` that begins a line or stands alone. It can't follow a `serves` or a `note`, so
+put it on a line of its own there. In a village's name, a digit has to follow a `#`, as in `Ward #3`.
 
 Every comma in a `serves` starts a new village, so write each name in full: `Ward 1, Ward 2`, and not
 `Ward 1,2`. A village's name is a mistake if it has no letter of any script, has unequal numbers of `(`
