@@ -3,7 +3,7 @@ import ./samples { plan_from, settings_of }
 
 const square = "gateway a; link a b 90%; link b c 90%; link c d 90%; link d a 80%"
 
-fn square_files() -> List<File> { settings_of(plan_from("a b c d", square)) }
+fn square_files() -> List<File> { settings_of(plan_from("a b c d: {square}")) }
 
 fn refusal(files: [File]) -> Text {
   _ = parse(files) catch e { return e.message }
@@ -12,7 +12,7 @@ fn refusal(files: [File]) -> Text {
 
 test "every table is read back, in any script and whatever the order of the files" {
   names = "Zed alp डाँडा भञ्\u{200d}ज्याङ སྒང\u{0f0b}ཐོག"
-  plan = plan_from(names, "gateway zed; link zed alp 90%; link alp डाँडा 50%; link zed डाँडा 70%")
+  plan = plan_from("{names}: gateway zed; link zed alp 90%; link alp डाँडा 50%; link zed डाँडा 70%")
   read_back = parse(settings_of(plan).reversed())
   expect read_back.label == plan.edition() and read_back.sites == plan.valley.sites
   for relay in 0..5 {

@@ -3,6 +3,7 @@ import server/scenarios {
   CommandResult, check_all_or_nothing, check_concurrent, read_file, remove_file, run_command,
   write_file,
 }
+import ./samples { valley_text }
 
 const pair = "site a\nsite b\ngateway a\nlink a b 90%\nserves b Tal\n"
 const other_pair = "site a\nsite c\ngateway c\nlink a c 90%\n"
@@ -246,10 +247,10 @@ test "two runs from one OLD at once act as if one ran after the other" with scen
 
 const example: Str = embed "../examples/valley.txt"
 
-// Each site serves one village. The other statements are separated by semicolons.
-fn valley_file(sites: Str, statements: Str) -> Text {
-  sites.words().map(site => "site {site}\nserves {site} {site} village\n").join("")
-    + statements.replace(";", "\n")
+// The shorthand's valley, with a village at each site.
+fn populated(shorthand: Str) -> Text {
+  valley_text(shorthand)
+    + shorthand.cut(':').0.words().map(site => "serves {site} {site} village\n").join("")
 }
 
 fn expect_visits(earlier: Str, now: Str, printed: Str, options: Str = "--from old") {
@@ -281,8 +282,8 @@ test "a second gateway needs visits to some of the relays" with scenarios {
 test "a retired site is down from the start" with scenarios {
   kept = "gateway dam; link bazaar gompa 20%; link dam gompa 80%"
   expect_visits(
-    valley_file("bazaar clinic dam gompa", "{kept}; link bazaar clinic 50%; link clinic dam 90%"),
-    valley_file("bazaar dam gompa", kept),
+    populated("bazaar clinic dam gompa: {kept}; link bazaar clinic 50%; link clinic dam 90%"),
+    populated("bazaar dam gompa: {kept}"),
     """
       Wrote the settings and repair cards for 3 sites, edition 4f395beb.
       Routes: 0 with a backup, 9 with no safe backup, 0 unreachable.
@@ -303,11 +304,8 @@ test "a new site is visited before the relays that will depend on it" with scena
     link clinic dam 20%
     """
   expect_visits(
-    valley_file("bazaar clinic dam gompa", kept),
-    valley_file(
-      "bazaar clinic dam gompa mill",
-      "{kept}; link clinic mill 100%; link gompa mill 70%",
-    ),
+    populated("bazaar clinic dam gompa: {kept}"),
+    populated("bazaar clinic dam gompa mill: {kept}; link clinic mill 100%; link gompa mill 70%"),
     """
       Wrote the settings and repair cards for 5 sites, edition 732ff844.
       Routes: 12 with a backup, 13 with no safe backup, 0 unreachable.
@@ -331,10 +329,9 @@ test "a new gateway waits until its replies can get back" with scenarios {
     link dam pass 50%; link gompa pass 20%
     """
   expect_visits(
-    valley_file("bazaar clinic dam gompa pass", "{kept}; link bazaar dam 20%"),
-    valley_file(
-      "bazaar bridge clinic dam gompa pass",
-      "{kept}; gateway clinic; link bazaar dam 50%; link bazaar bridge 40%; link bridge pass 70%",
+    populated("bazaar clinic dam gompa pass: {kept}; link bazaar dam 20%"),
+    populated(
+      "bazaar bridge clinic dam gompa pass: {kept}; gateway clinic; link bazaar dam 50%; link bazaar bridge 40%; link bridge pass 70%"
     ),
     """
       Wrote the settings and repair cards for 6 sites, edition 4defee00.
@@ -359,8 +356,8 @@ test "relays that can't go one at a time go together" with scenarios {
     link clinic gompa 20%
     """
   expect_visits(
-    valley_file("bazaar clinic dam gompa", "{kept}; link bazaar dam 30%"),
-    valley_file("bazaar clinic dam gompa", "{kept}; gateway dam"),
+    populated("bazaar clinic dam gompa: {kept}; link bazaar dam 30%"),
+    populated("bazaar clinic dam gompa: {kept}; gateway dam"),
     """
       Wrote the settings and repair cards for 4 sites, edition 2a828c89.
       Routes: 2 with a backup, 14 with no safe backup, 0 unreachable.
@@ -411,7 +408,7 @@ test "an edited table is refused, and so is one from another edition" with scena
   with_tool(() => {
     write_file(
       "now",
-      valley_file("bazaar clinic dam", "gateway bazaar; link bazaar dam 80%; link clinic dam 30%"),
+      populated("bazaar clinic dam: gateway bazaar; link bazaar dam 80%; link clinic dam 30%"),
     )
     write_old_settings("bazaar", "92f8ed2f", [
       "to internet  by uplink   NO SAFE BACKUP",
@@ -516,8 +513,8 @@ const four_links = """
 
 test "after a link falls, the chosen visit is step 1" with scenarios {
   expect_visits(
-    valley_file(four_sites, "{four_links}; link dam gompa 100%"),
-    valley_file(four_sites, four_links),
+    populated("{four_sites}: {four_links}; link dam gompa 100%"),
+    populated("{four_sites}: {four_links}"),
     """
       Wrote the settings and repair cards for 4 sites, edition b191543f.
       Routes: 5 with a backup, 11 with no safe backup, 0 unreachable.
@@ -538,8 +535,8 @@ test "the later steps start from how the chosen visit leaves the valley" with sc
   // The usual steps are clinic, dam, bazaar, gompa.
   kept = "gateway dam; link bazaar dam 100%; link clinic gompa 90%; link dam gompa 100%"
   expect_visits(
-    valley_file(four_sites, "{kept}; link bazaar clinic 90%"),
-    valley_file(four_sites, kept),
+    populated("{four_sites}: {kept}; link bazaar clinic 90%"),
+    populated("{four_sites}: {kept}"),
     """
       Wrote the settings and repair cards for 4 sites, edition 5f5702cc.
       Routes: 0 with a backup, 16 with no safe backup, 0 unreachable.
@@ -559,8 +556,8 @@ test "the later steps start from how the chosen visit leaves the valley" with sc
 test "a new site can be chosen, and is spelled as in the valley" with scenarios {
   kept = "{four_links}; link dam gompa 100%"
   expect_visits(
-    valley_file("Bazaar Clinic Dam Gompa", kept),
-    valley_file("Bazaar Clinic Dam Gompa Mill", "{kept}; link Gompa Mill 90%"),
+    populated("Bazaar Clinic Dam Gompa: {kept}"),
+    populated("Bazaar Clinic Dam Gompa Mill: {kept}; link Gompa Mill 90%"),
     """
       Wrote the settings and repair cards for 5 sites, edition 3a4af544.
       Routes: 12 with a backup, 13 with no safe backup, 0 unreachable.
@@ -581,8 +578,8 @@ test "a new site can be chosen, and is spelled as in the valley" with scenarios 
 test "after the chosen visit, the last relays may still go together" with scenarios {
   kept = "gateway bazaar; link bazaar dam 60%; link bazaar gompa 50%; link clinic dam 100%"
   expect_visits(
-    valley_file(four_sites, "{kept}; link bazaar clinic 80%; link clinic gompa 40%"),
-    valley_file(four_sites, "{kept}; gateway clinic"),
+    populated("{four_sites}: {kept}; link bazaar clinic 80%; link clinic gompa 40%"),
+    populated("{four_sites}: {kept}; gateway clinic"),
     """
       Wrote the settings and repair cards for 4 sites, edition 374f17e6.
       Routes: 2 with a backup, 14 with no safe backup, 0 unreachable.
@@ -622,8 +619,8 @@ test "choosing a site that needs no visit changes nothing" with scenarios {
 test "a retired site can't be chosen, and nor can any without --from" with scenarios {
   with_tool(() => {
     kept = "{four_links}; link dam gompa 100%"
-    write_file("earlier", valley_file("{four_sites} mill", "{kept}; link gompa mill 90%"))
-    write_file("now", valley_file(four_sites, kept))
+    write_file("earlier", populated("{four_sites} mill: {kept}; link gompa mill 90%"))
+    write_file("now", populated("{four_sites}: {kept}"))
     expect run_command("earlier old").exit_code == 0
     expect_refusal("--from old --first mill now out", 2, "--first: now has no site named \"mill\"")
     expect_refusal("--first dam now out", 2, "--first needs --from (see --help)")

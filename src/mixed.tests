@@ -1,12 +1,8 @@
 // Sites are numbered in order of their names, so a is 0 and b is 1.
-import ./samples { changeover_between, plan_from }
+import ./samples { changeover_between }
 
 const line = "link a b 90%; link b c 90%"
 const triangle = "link a b 90%; link b c 90%; link a c 90%"
-
-fn between(old_sites: Str, earlier: Str, sites: Str, now: Str) -> Changeover {
-  changeover_between(plan_from(old_sites, earlier), plan_from(sites, now))
-}
 
 fn after_visits(change: Changeover, relays: [Site]) -> List<Bool> {
   change.sites().map(site => relays.has(site))
@@ -22,29 +18,30 @@ fn Changeover.safe_after(self, relays: [Site]) -> List<Site> {
 }
 
 test "an old table uses its backup for a link, a site or an uplink that's gone" {
-  earlier = "gateway a; gateway b; {triangle}"
-  expect between("a b c", earlier, "a b c", "gateway a; gateway b; {line}").fate([], :internet, 2)
-    == :delivered(1)
-  expect between("a b c", earlier, "b c", "gateway b; link b c 90%").fate([], :internet, 1)
-    == :delivered(0)
-  expect between("a b c", earlier, "a b c", "gateway b; {triangle}").fate([], :internet, 0)
-    == :delivered(1)
+  before = "a b c: gateway a; gateway b; {triangle}"
+  lost_link = changeover_between(before, "a b c: gateway a; gateway b; {line}")
+  lost_site = changeover_between(before, "b c: gateway b; link b c 90%")
+  lost_uplink = changeover_between(before, "a b c: gateway b; {triangle}")
+  expect lost_link.fate([], :internet, 2) == :delivered(1)
+  expect lost_site.fate([], :internet, 1) == :delivered(0)
+  expect lost_uplink.fate([], :internet, 0) == :delivered(1)
 }
 
 test "traffic is dropped if the backup is down too" {
-  change = between("a b c", "gateway a; {triangle}", "a b c", "gateway a; link a b 90%")
+  change = changeover_between("a b c: gateway a; {triangle}", "a b c: gateway a; link a b 90%")
   expect change.fate([], :internet, 2) == :dropped
 }
 
 test "a new uplink or link isn't used until the relay's table says so" {
-  change = between("a b c", "gateway a; link a b 90%", "a b c", "gateway a; gateway b; {line}")
+  change =
+    changeover_between("a b c: gateway a; link a b 90%", "a b c: gateway a; gateway b; {line}")
   expect change.fate([], :internet, 1) == :delivered(0)
   expect change.fate([1], :internet, 1) == :delivered(1)
   expect change.fate([], :site(2), 1) == :dropped and change.fate([1], :site(2), 1) == :delivered(2)
 }
 
 test "a new site is dark until its visit, and old tables drop its traffic" {
-  change = between("a b", "gateway a; link a b 90%", "a b c", "gateway a; gateway c; {line}")
+  change = changeover_between("a b: gateway a; link a b 90%", "a b c: gateway a; gateway c; {line}")
   expect change.fate([0, 1], each(:internet, :site(2)), 2) == :dropped
   expect change.fate([0, 1], :site(2), 0) == :dropped
     and change.fate([1, 2], :site(2), 0) == :dropped
@@ -52,29 +49,29 @@ test "a new site is dark until its visit, and old tables drop its traffic" {
 }
 
 test "a visit that starts a loop isn't safe, even on a route that was broken" {
-  change = between("a b c", "gateway a; {line}", "a b c", "gateway c; {line}")
+  change = changeover_between("a b c: gateway a; {line}", "a b c: gateway c; {line}")
   expect change.fate([], :internet, 0) == :dropped and change.fate([0], :internet, 0) == :loops
   expect change.safe_after([]) == [2] and change.safe_after([2]) == [1]
 }
 
 test "a loop that was there before doesn't make a visit unsafe" {
-  change = between("a b c", "gateway a; gateway b; {line}", "a b c", "gateway c; {line}")
+  change = changeover_between("a b c: gateway a; gateway b; {line}", "a b c: gateway c; {line}")
   expect change.fate([], :internet, 0) == :loops and change.fate([0], :internet, 0) == :loops
   expect change.safe_after([]).has(0)
 }
 
 test "a visit that breaks a working route isn't safe" {
   // With its new table, a sends its traffic for c through b, whose old table can't reach c.
-  change = between("a b c", "gateway a; link a c 10%", "a b c", "gateway a; link a c 10%; {line}")
+  change =
+    changeover_between("a b c: gateway a; link a c 10%", "a b c: gateway a; link a c 10%; {line}")
   expect change.fate([], :site(2), 0) == :delivered(2) and change.fate([0], :site(2), 0) == :dropped
   expect change.safe_after([]) == [1] and change.safe_after([1]) == [0, 2]
 }
 
 test "a new site can break a route that doesn't start there" {
   // While b is dark, a keeps its own link to d. Then it prefers b, which hands the traffic to c.
-  earlier = "gateway a; link a d 10%"
-  now = "{earlier}; {line}; link c d 90%"
-  change = between("a c d", earlier, "a b c d", now)
+  kept = "gateway a; link a d 10%"
+  change = changeover_between("a c d: {kept}", "a b c d: {kept}; {line}; link c d 90%")
   expect change.fate([0], :site(3), 0) == :delivered(3)
   expect change.fate([0, 1], :site(3), 0) == :dropped
   expect not change.safe_after([0]).has(1)
@@ -82,11 +79,9 @@ test "a new site can break a route that doesn't start there" {
 
 test "a village can lose service though every route still delivers" {
   // With its new table, b sends its traffic to c, whose old table can't reply.
-  now = "gateway a; gateway c; link a b 50%; link b c 90%"
-  earlier = "gateway a; gateway c; link a b 50%"
-  expect between("a b c", earlier, "a b c", now).safe_after([]).has(1)
-  expect not between("a b c", earlier, "a b c", now + "; serves b Tal").safe_after([]).has(1)
-  expect between("a b c", earlier, "a b c", now + "; serves b Tal; serves a Tal")
-    .safe_after([])
-    .has(1)
+  before = "a b c: gateway a; gateway c; link a b 50%"
+  after = "{before}; link b c 90%"
+  expect changeover_between(before, after).safe_after([]).has(1)
+  expect not changeover_between(before, "{after}; serves b Tal").safe_after([]).has(1)
+  expect changeover_between(before, "{after}; serves b Tal; serves a Tal").safe_after([]).has(1)
 }

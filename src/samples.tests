@@ -55,11 +55,14 @@ pub fn mesh_of(size: Size, links: [(Int, Int, Int)]) -> Mesh {
   mesh
 }
 
-// The statements are separated by semicolons. Each of `sites` gets a `site` line.
-pub fn plan_from(sites: Str, statements: Str) -> Plan {
-  declarations = sites.words().map(name => "site {name}\n").join("")
-  Plan(valley.parse(declarations + statements.replace(";", "\n")))
+// Turns a shorthand such as "a b: gateway a; link a b 90%" into a valley's file. The sites come
+// before the colon, and the file's other lines after it, separated by semicolons.
+pub fn valley_text(shorthand: Str) -> Text {
+  (sites, some(lines)) = shorthand.cut(':') else panic("a shorthand has a colon after its sites")
+  sites.words().map(name => "site {name}\n").join("") + lines.replace(";", "\n") + "\n"
 }
+
+pub fn plan_from(shorthand: Str) -> Plan { Plan(valley.parse(valley_text(shorthand))) }
 
 pub fn settings_of(plan: Plan) -> List<File> {
   List.filled_by(plan.valley.sites.size, relay => File {
@@ -68,6 +71,7 @@ pub fn settings_of(plan: Plan) -> List<File> {
   })
 }
 
-pub fn changeover_between(earlier: Plan, plan: Plan) -> Changeover {
-  Changeover(plan, edition.parse(settings_of(earlier)))
+// The relays hold the tables of one shorthand's valley, and are to get those of another.
+pub fn changeover_between(before: Str, after: Str) -> Changeover {
+  Changeover(plan_from(after), edition.parse(settings_of(plan_from(before))))
 }

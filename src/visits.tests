@@ -2,63 +2,61 @@
 import ./samples { changeover_between, plan_from, settings_of }
 
 const line = "link a b 90%; link b c 90%"
-
-fn order_of(sites: Str, earlier: Str, now: Str, first: Site? = none) -> Visits {
-  order(changeover_between(plan_from(sites, earlier), plan_from(sites, now)), first)
-}
+const gateway_at_a = "a b c: gateway a; {line}"
+const gateway_at_c = "a b c: gateway c; {line}"
+const gateway_at_each_end = "{gateway_at_a}; gateway c"
 
 test "with the same tables, there are no visits" {
-  expect order_of("a b c", "gateway a; {line}", "gateway a; {line}; serves c Tal")
-    == Visits { in_turn: [], together: [] }
+  change = changeover_between(gateway_at_a, "{gateway_at_a}; serves c Tal")
+  expect order(change) == Visits { in_turn: [], together: [] }
 }
 
 test "when the gateway moves, the visits spread out from the new one" {
-  expect order_of("a b c", "gateway a; {line}", "gateway c; {line}")
-    == Visits { in_turn: [2, 1, 0], together: [] }
+  change = changeover_between(gateway_at_a, gateway_at_c)
+  expect order(change) == Visits { in_turn: [2, 1, 0], together: [] }
 }
 
 test "of two safe visits, the name that comes first wins" {
-  expect order_of("a b c", "gateway a; {line}", "gateway a; gateway c; {line}")
-    == Visits { in_turn: [1, 2], together: [] }
+  change = changeover_between(gateway_at_a, gateway_at_each_end)
+  expect order(change) == Visits { in_turn: [1, 2], together: [] }
 }
 
 test "if no visit is safe, the rest are made together" {
-  links = "link a d 100%; link b c 80%; link b d 20%"
-  expect order_of("a b c d", "gateway d; link a c 30%; {links}", "gateway d; gateway c; {links}")
-    == Visits { in_turn: [3, 0], together: [1, 2] }
+  kept = "a b c d: gateway d; link a d 100%; link b c 80%; link b d 20%"
+  change = changeover_between("{kept}; link a c 30%", "{kept}; gateway c")
+  expect order(change) == Visits { in_turn: [3, 0], together: [1, 2] }
 }
 
 test "the chosen visit is step 1" {
-  expect order_of("a b c", "gateway a; {line}", "gateway a; gateway c; {line}", first: 2)
-    == Visits { in_turn: [2, 1], together: [] }
+  change = changeover_between(gateway_at_a, gateway_at_each_end)
+  expect order(change, first: 2) == Visits { in_turn: [2, 1], together: [] }
 }
 
 test "choosing the usual first visit, or a relay that needs none, changes nothing" {
-  expect order_of("a b c", "gateway a; {line}", "gateway a; gateway c; {line}", first: each(0, 1))
-    == Visits { in_turn: [1, 2], together: [] }
+  change = changeover_between(gateway_at_a, gateway_at_each_end)
+  expect order(change, first: each(0, 1)) == Visits { in_turn: [1, 2], together: [] }
 }
 
 test "a first visit that would start a loop is refused" {
-  expect order_of(
-    "a b c",
-    "gateway a; {line}",
-    "gateway c; {line}",
-    first: each(0, 1),
-  ) fails UnsafeFirst { .. }
+  change = changeover_between(gateway_at_a, gateway_at_c)
+  expect order(change, first: each(0, 1)) fails UnsafeFirst { .. }
 }
 
 test "a first visit that would break a working route is refused" {
   // With its new table, a sends its traffic for c through b, whose old table can't reach c.
-  earlier = "gateway a; link a c 10%"
-  expect order_of("a b c", earlier, "{earlier}; {line}", first: 0) fails UnsafeFirst { relay: 0 }
+  before = "a b c: gateway a; link a c 10%"
+  change = changeover_between(before, "{before}; {line}")
+  expect order(change, first: 0) fails UnsafeFirst { relay: 0 }
 }
 
 test "a first visit that would cut off a village is refused" {
   // With its new table, b sends its traffic to c, whose old table can't reply.
-  earlier = "gateway a; gateway c; link a b 50%"
-  now = "{earlier}; link b c 90%"
-  expect order_of("a b c", earlier, now, first: 1).in_turn[0] == 1
-  expect order_of("a b c", earlier, "{now}; serves b Tal", first: 1) fails UnsafeFirst { relay: 1 }
+  before = "a b c: gateway a; gateway c; link a b 50%"
+  after = "{before}; link b c 90%"
+  expect order(changeover_between(before, after), first: 1).in_turn[0] == 1
+
+  with_village = changeover_between(before, "{after}; serves b Tal")
+  expect order(with_village, first: 1) fails UnsafeFirst { relay: 1 }
 }
 
 fn folder_of(plan: Plan) -> OldFolder {
@@ -75,7 +73,7 @@ fn folder_of(plan: Plan) -> OldFolder {
 }
 
 test "with no visits there are no numbered lines, and an empty list says none" {
-  plan = plan_from("a b c", "gateway a; {line}")
+  plan = plan_from(gateway_at_a)
   expect text(plan, folder_of(plan)) == """
     Visits from edition {plan.edition()} to {plan.edition()}:
     No visit needed: a, b, c
@@ -86,15 +84,15 @@ test "with no visits there are no numbered lines, and an empty list says none" {
 }
 
 test "a card is reprinted if it's missing or says something else, even with no visit" {
-  var folder = folder_of(plan_from("a b c", "gateway a; {line}"))
+  var folder = folder_of(plan_from(gateway_at_a))
   _ = folder.cards.swap_remove("a")
-  expect text(plan_from("a b c", "gateway a; {line}; note c Hello"), folder).lines()[1..]
+  expect text(plan_from("{gateway_at_a}; note c Hello"), folder).lines()[1..]
     == ["No visit needed: a, b, c", "Retired: none", "Cards to reprint: a, c"]
 }
 
 test "names are spelled as in the valley, and in their usual order" {
-  folder = folder_of(plan_from("a b c Old", "gateway a; {line}"))
-  expect text(plan_from("a B c", "gateway a; {line}"), folder).lines()[1..] == [
+  folder = folder_of(plan_from("a b c Old: gateway a; {line}"))
+  expect text(plan_from("a B c: gateway a; {line}"), folder).lines()[1..] == [
     "1. a",
     "2. B",
     "3. c",
@@ -105,20 +103,20 @@ test "names are spelled as in the valley, and in their usual order" {
 }
 
 test "a new site is marked in its own step, and in the last one" {
-  change = changeover_between(plan_from("b", "gateway b"), plan_from("a b c", "gateway b"))
+  change = changeover_between("b: gateway b", "a b c: gateway b")
   expect steps(change, Visits { in_turn: [0], together: [1, 2] })
     == ["a (new)", "At the same time: b, c (new)"]
 }
 
 test "retiring one site and adding another gives a warning, but a change of case doesn't" {
-  folder = folder_of(plan_from("a b", "gateway a"))
-  expect text(plan_from("a c", "gateway a"), folder).lines().last() == rename_warning
+  folder = folder_of(plan_from("a b: gateway a"))
+  expect text(plan_from("a c: gateway a"), folder).lines().last() == rename_warning
   sites = each("a", "a b c", "a B", "a b\u{200d} c")
-  expect not text(plan_from(sites, "gateway a"), folder).contains("Warning")
+  expect not text(plan_from("{sites}: gateway a"), folder).contains("Warning")
 }
 
 test "the warning about --strict comes after the one about renaming" {
-  folder = OldFolder { ..folder_of(plan_from("a b", "gateway a")), is_strict: true }
-  expect text(plan_from("a c", "gateway a"), folder).lines().last_items(3)
+  folder = OldFolder { ..folder_of(plan_from("a b: gateway a")), is_strict: true }
+  expect text(plan_from("a c: gateway a"), folder).lines().last_items(3)
     == ["Cards to reprint: a, c", rename_warning, strict_warning]
 }
