@@ -159,7 +159,7 @@ fn repeats_strict() -> Bool {
   arguments[..end].count(argument => argument == "--strict") > 1
 }
 
-fn main() -> u8 {
+pub fn main() -> u8 {
   options = cli.read<Options>("relays", reject_repeats: true) catch e { return cli.report(e) }
   if repeats_strict() {
     return cli.report(cli.invalid("relays", "--strict was given twice"))

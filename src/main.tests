@@ -1,19 +1,8 @@
-// These tests run the real main on a simulated machine.
-import server/scenarios {
-  CommandResult, check_all_or_nothing, check_concurrent, read_file, remove_file, run_command,
-  write_file,
-}
-import ./samples { valley_text }
-
-const pair = "site a\nsite b\ngateway a\nlink a b 90%\nserves b Tal\n"
-const other_pair = "site a\nsite c\ngateway c\nlink a c 90%\n"
-
-fn with_tool(scene: fn()) {
-  scenarios.run(main, autostart: false, files: [("pair", pair), ("other", other_pair)], scene)
-}
-
-fn has_line(path: Str, line: Str) -> Bool {
-  read_file(path) is some(text) and text.lines().has(line)
+// Tests of a plain run and of the command line. Those in runs/ take the command's other subjects in
+// turn. They all run the real main on a simulated machine.
+import server/scenarios { CommandResult, read_file, remove_file, run_command, write_file }
+import ./runs/helpers {
+  example, expect_refusal, expect_visits, has_line, pair, populated, text_of, with_old, with_tool,
 }
 
 test "each relay gets a settings file and a card" with scenarios {
@@ -74,90 +63,6 @@ test "a valley with no villages gets a warning" with scenarios {
     expect run_command("other out").stderr
       == "relays: warning: no site serves a village, so no card will name one\n"
   })
-}
-
-test "a valley with mistakes writes nothing" with scenarios {
-  with_tool(() => {
-    write_file("bad", "site a\nlink a b 90%\n")
-    expect run_command("bad out") == CommandResult {
-      exit_code: 1,
-      stderr: """
-        relays: bad:2: there's no site named "b"
-        relays: bad: no site has the internet: add a line like "gateway bazaar"
-
-        """,
-    }
-
-    expect read_file("out/settings/a.conf") is none
-  })
-}
-
-test "a file that's missing or isn't UTF-8 is refused" with scenarios {
-  with_tool(() => {
-    expect run_command("x out")
-      == CommandResult { exit_code: 2, stderr: "relays: \"x\": no such file or folder\n" }
-    write_file("latin", [0xe9, '\n'])
-    expect run_command("latin out").exit_code == 2
-  })
-}
-
-test "new settings are never mixed with old ones" with scenarios {
-  with_tool(() => {
-    expect run_command("pair out").exit_code == 0
-    before = read_file("out/settings/a.conf")
-    write_file("grown", pair + "site c\nlink a c 90%")
-    expect run_command("grown out") == CommandResult {
-      exit_code: 3,
-      stderr: "relays: out already exists, so choose a new name\n",
-    }
-
-    expect read_file("out/settings/a.conf") == before and read_file("out/settings/c.conf") is none
-  })
-}
-
-test "a folder that can't be created is named once" with scenarios {
-  with_tool(() => {
-    expect run_command("pair no/out") == CommandResult {
-      exit_code: 3,
-      stderr: "relays: can't create the folder: no/out: no such file or folder\n",
-    }
-  })
-}
-
-test "two runs at once act as if one ran after the other" with scenarios {
-  with_tool(() => check_concurrent("pair out", "other out", busy: ["busy"]))
-}
-
-test "whatever fails, the folder is whole or absent" with scenarios {
-  with_tool(() => check_all_or_nothing("pair out"))
-}
-
-test "wards that are written with a spaced # aren't taken for one village" with scenarios {
-  with_tool(() => {
-    write_file("wards", pair + "serves a Ward # 3, Kot\nserves b Ward # 4\nnote b Phone # 98410")
-    run = run_command("wards out")
-    expect run.exit_code == 1 and read_file("out/cards/b.txt") is none
-    expect run.stderr.lines().map(line => line.first_bytes(16))
-      == ["relays: wards:6:", "relays: wards:7:", "relays: wards:8:"]
-  })
-}
-
-const grown_pair = pair + "site c\nlink b c 90%\n"
-
-// The folder old has the settings and cards of `pair`.
-fn with_old(scene: fn()) {
-  with_tool(() => {
-    write_file("grown", grown_pair)
-    expect run_command("pair old").exit_code == 0
-    scene()
-  })
-}
-
-fn text_of(path: Str) -> Text { read_file(path) else panic("{path} is missing") }
-
-fn expect_refusal(arguments: Str, exit_code: Int, message: Str) {
-  expect run_command(arguments) == CommandResult { exit_code, stderr: "relays: {message}\n" }
-  expect read_file("out/visits.txt") is none and read_file("out/settings/a.conf") is none
 }
 
 test "--from adds the visits, and changes nothing else" with scenarios {
@@ -222,44 +127,6 @@ test "an OLD that isn't one whole edition writes nothing" with scenarios {
       1,
       "old isn't one whole edition: a table names b, but b.conf is missing",
     )
-  })
-}
-
-test "nothing is written inside OLD" with scenarios {
-  with_old(() => {
-    folder = each("old", "old/out", "./old/cards/../settings/out")
-    expect_refusal(
-      "--from old grown {folder}",
-      3,
-      "choose a folder outside old, which is never altered",
-    )
-    expect read_file("{folder}/visits.txt") is none
-  })
-}
-
-test "whatever fails, the folder is absent or has its visits too" with scenarios {
-  with_old(() => check_all_or_nothing("--from old grown out"))
-}
-
-test "two runs from one OLD at once act as if one ran after the other" with scenarios {
-  with_old(() => check_concurrent("--from old grown out", "--from old other out", busy: ["busy"]))
-}
-
-const example: Str = embed "../examples/valley.txt"
-
-// The shorthand's valley, with a village at each site.
-fn populated(shorthand: Str) -> Text {
-  valley_text(shorthand)
-    + shorthand.cut(':').0.words().map(site => "serves {site} {site} village\n").join("")
-}
-
-fn expect_visits(earlier: Str, now: Str, printed: Str, options: Str = "--from old") {
-  with_tool(() => {
-    write_file("earlier", earlier)
-    write_file("now", now)
-    expect run_command("earlier old").exit_code == 0
-    expect run_command("{options} now out") == CommandResult { stdout: printed + "\n" }
-    expect text_of("out/visits.txt").lines() == printed.lines()[2..]
   })
 }
 
@@ -667,39 +534,6 @@ test "renaming a working site gives the same order, and a warning" with scenario
     Cards to reprint: bazaar, clinic, dam, gompa, pass, ridge, shala
     Warning: if a working site was only renamed, this order can cut off its villages. Keep its old name.
     """)
-}
-
-const two_spurs = "site g\nsite a\nsite b\ngateway g\nlink g a 90%\nlink g b 90%\n"
-
-fn expect_mistakes(serves: Str, mistakes: [Str]) {
-  with_tool(() => {
-    write_file("valley.txt", two_spurs + serves)
-    expect_refusal("valley.txt out", 1, mistakes.join("\nrelays: "))
-  })
-}
-
-test "wards that share a name's start aren't taken for one village" with scenarios {
-  advice = "since it has no letter: write each name in full, as in \"Ward 1, Ward 2\""
-  expect_mistakes("serves a Kot Ward 1,2\nserves b Tal Ward 1,2\n", [
-    "valley.txt:7: \"2\" can't name a village, {advice}",
-    "valley.txt:8: \"2\" can't name a village, {advice}",
-  ])
-}
-
-test "a comma inside brackets doesn't make two half names" with scenarios {
-  advice =
-    "since its ( and ) don't pair up: write each name in full, as in \"Tal (upper), Tal (lower)\""
-  expect_mistakes("serves b Kot\nserves a Tal (upper, lower)\n", [
-    "valley.txt:8: \"Tal (upper\" can't name a village, {advice}",
-    "valley.txt:8: \"lower)\" can't name a village, {advice}",
-  ])
-}
-
-test "a full stop after a list doesn't make a second village" with scenarios {
-  stop = each(".", "।")
-  expect_mistakes("serves a Kot, Tal{stop}\nserves b Tal\n", [
-    "valley.txt:7: \"Tal{stop}\" can't name a village: write it without the \"{stop}\" at its end",
-  ])
 }
 
 test "only a folder that's written with --strict gets strict.txt" with scenarios {
