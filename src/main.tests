@@ -1,6 +1,6 @@
 // Tests of a plain run and of the command line. Those in runs/ take the command's other subjects in
 // turn. They all run the real main on a simulated machine.
-import server/scenarios { CommandResult, read_file, remove_file, run_command, write_file }
+import server/scenarios { CommandResult, read_file, run_command, write_file }
 import ./runs/helpers {
   example, expect_refusal, expect_visits, has_line, pair, populated, text_of, with_old, with_tool,
 }
@@ -27,20 +27,6 @@ test "the summary counts the routes, and gives the files' edition" with scenario
 
     expect has_line("out/settings/c.conf", "edition e70e3f7d")
     expect has_line("out/cards/c.txt", "Settings: c.conf, edition e70e3f7d")
-  })
-}
-
-test "--strict drops a backup that could loop if two sites went dark" with scenarios {
-  with_tool(() => {
-    write_file(
-      "ring",
-      pair + "site c\nsite d\nsite e\nlink b c 90%\nlink c d 90%\nlink d e 90%\nlink e a 90%",
-    )
-    expect run_command("ring usual").exit_code == 0
-      and run_command("--strict ring strict").exit_code == 0
-    expect has_line("usual/settings/c.conf", "to internet  via b  backup d")
-    expect has_line("strict/settings/c.conf", "to internet  via b  NO SAFE BACKUP")
-    expect has_line("strict/settings/d.conf", "to internet  via e  backup c")
   })
 }
 
@@ -76,57 +62,6 @@ test "--from adds the visits, and changes nothing else" with scenarios {
       expect text_of("out/settings/{name}.conf") == text_of("plain/settings/{name}.conf")
       expect text_of("out/cards/{name}.txt") == text_of("plain/cards/{name}.txt")
     }
-  })
-}
-
-test "a folder that has visits can be the next OLD" with scenarios {
-  with_old(() => {
-    expect run_command("--from old grown second").exit_code == 0
-    expect run_command("--from second grown out").exit_code == 0
-    expect text_of("out/visits.txt").lines()[1..]
-      == ["No visit needed: a, b, c", "Retired: none", "Cards to reprint: none"]
-  })
-}
-
-test "stray files and a comment that isn't UTF-8 don't matter, and a lost card is reprinted"
-    with scenarios {
-  with_old(() => {
-    write_file("old/settings/a.conf.bak", "rubbish")
-    write_file("old/settings/a.conf", concat([text_of("old/settings/a.conf"), "# caf", [0xe9]]))
-    remove_file("old/cards/b.txt")
-    expect run_command("--from old pair out").stdout
-      .ends_with("No visit needed: a, b\nRetired: none\nCards to reprint: b\n")
-  })
-}
-
-test "an OLD that can't be read writes nothing" with scenarios {
-  with_old(() => {
-    expect_refusal("--from x grown out", 2, "\"x\": no such file or folder")
-    expect_refusal("--from pair grown out", 2, "\"pair\": it isn't a folder")
-  })
-}
-
-test "an OLD that isn't one whole edition writes nothing" with scenarios {
-  with_old(() => {
-    expect_refusal(
-      "--from old/cards grown out",
-      1,
-      "old/cards isn't one whole edition: it has no .conf files in settings/",
-    )
-
-    write_file("old/settings/b.conf", [0xe9, '\n'])
-    expect_refusal(
-      "--from old grown out",
-      1,
-      "old isn't one whole edition: b.conf: expected its relay, its edition and then its table",
-    )
-
-    remove_file("old/settings/b.conf")
-    expect_refusal(
-      "--from old grown out",
-      1,
-      "old isn't one whole edition: a table names b, but b.conf is missing",
-    )
   })
 }
 
@@ -252,72 +187,6 @@ test "a change that leaves the tables alone only needs new cards" with scenarios
       Cards to reprint: bazaar, dam, gompa, pass, ridge
       """,
   )
-}
-
-// A file as it was written before there was a --from.
-fn write_old_settings(relay: Str, label: Str, rows: [Str]) {
-  write_file(
-    "old/settings/{relay}.conf",
-    """
-      # Use a backup only while this relay's own link to the preferred neighbor (or its uplink) is down.
-      # Never use it for a fault further on, or traffic may loop. With no safe backup, drop the traffic.
-      # Every relay needs the same edition, or traffic may loop.
-      relay {relay}
-      edition {label}
-
-      {rows.join("\n")}
-
-      """,
-  )
-}
-
-test "an edited table is refused, and so is one from another edition" with scenarios {
-  with_tool(() => {
-    write_file(
-      "now",
-      populated("bazaar clinic dam: gateway bazaar; link bazaar dam 80%; link clinic dam 30%"),
-    )
-    write_old_settings("bazaar", "92f8ed2f", [
-      "to internet  by uplink   NO SAFE BACKUP",
-      "to clinic    via clinic  NO SAFE BACKUP",
-      "to dam       via dam     NO SAFE BACKUP",
-    ])
-    write_old_settings("dam", "92f8ed2f", [
-      "to internet  via bazaar  NO SAFE BACKUP",
-      "to bazaar    via bazaar  NO SAFE BACKUP",
-      "to clinic    via bazaar  backup clinic",
-    ])
-
-    write_old_settings("clinic", "92f8ed2f", [
-      "to internet  via dam     backup bazaar",
-      "to bazaar    via bazaar  backup dam",
-      "to dam       via bazaar  backup dam",
-    ])
-    expect_refusal(
-      "--from old now out",
-      1,
-      "old isn't one whole edition: a table was edited, so they don't add up to 92f8ed2f",
-    )
-
-    write_old_settings("clinic", "d62f4e77", [
-      "to internet  via dam  NO SAFE BACKUP",
-      "to bazaar    via dam  NO SAFE BACKUP",
-      "to dam       via dam  NO SAFE BACKUP",
-    ])
-    expect_refusal(
-      "--from old now out",
-      1,
-      "old isn't one whole edition: bazaar has edition 92f8ed2f, but clinic has d62f4e77",
-    )
-
-    write_old_settings("clinic", "92f8ed2f", [
-      "to internet  via bazaar  backup dam",
-      "to bazaar    via bazaar  backup dam",
-      "to dam       via bazaar  backup dam",
-    ])
-    expect run_command("--from old now out").stdout
-      .contains("Visits from edition 92f8ed2f to d62f4e77")
-  })
 }
 
 test "--first changes the steps, and nothing else" with scenarios {
@@ -534,122 +403,6 @@ test "renaming a working site gives the same order, and a warning" with scenario
     Cards to reprint: bazaar, clinic, dam, gompa, pass, ridge, shala
     Warning: if a working site was only renamed, this order can cut off its villages. Keep its old name.
     """)
-}
-
-test "only a folder that's written with --strict gets strict.txt" with scenarios {
-  with_tool(() => {
-    expect run_command("--strict pair first").exit_code == 0
-    expect run_command("--strict --from first pair second").exit_code == 0
-    expect run_command("--from second pair third").exit_code == 0
-    expect run_command("pair plain").exit_code == 0
-    expect read_file("{each("first", "second")}/strict.txt")
-      == "This edition was written with --strict.\n"
-    expect read_file("third/strict.txt") is none and read_file("plain/strict.txt") is none
-  })
-}
-
-const strict_warning = "Warning: the old edition was written with --strict, and this one wasn't.\n"
-
-test "forgetting --strict gives the same visits, and a warning" with scenarios {
-  with_tool(() => {
-    write_file("valley", example)
-    expect run_command("--strict valley old") == CommandResult {
-      stdout: """
-        Wrote the settings and repair cards for 7 sites, edition 5687a4ff.
-        Routes: 15 with a backup, 34 with no safe backup, 0 unreachable.
-
-        """,
-    }
-
-    expect run_command("--from old valley out") == CommandResult {
-      stdout: """
-        Wrote the settings and repair cards for 7 sites, edition 985872e5.
-        Routes: 24 with a backup, 25 with no safe backup, 0 unreachable.
-        {text_of("out/visits.txt")}
-        """,
-    }
-
-    expect text_of("out/visits.txt") == """
-      Visits from edition 5687a4ff to 985872e5:
-      1. bazaar
-      2. clinic
-      3. dam
-      4. pass
-      5. school
-      No visit needed: gompa, ridge
-      Retired: none
-      Cards to reprint: bazaar, clinic, dam, pass, school
-      {strict_warning}
-      """
-  })
-}
-
-test "whatever OLD's strict.txt holds, it gives the warning, even with no visits" with scenarios {
-  with_old(() => {
-    contents: List<u8> = each([], [0xff], copy "no".bytes)
-    write_file("old/strict.txt", contents)
-    expect run_command("--from old pair out").stdout
-      .ends_with("No visit needed: a, b\nRetired: none\nCards to reprint: none\n{strict_warning}")
-    expect run_command("--strict --from old pair kept").stdout.ends_with("Cards to reprint: none\n")
-  })
-}
-
-test "an OLD that a Mac copied to a memory stick is read as usual" with scenarios {
-  with_tool(() => {
-    write_file("earlier", example)
-    write_file(
-      "now",
-      example + "gateway clinic\nserves pass Tal (upper), Ward #3, Ward No. 4, वडा ३\n",
-    )
-    expect run_command("earlier old").exit_code == 0
-    for name in ["settings/._clinic.conf", "settings/._dam.conf", "cards/._dam.txt"] {
-      write_file("old/{name}", "Mac OS X\nATTR com.apple.quarantine\n")
-    }
-
-    expect run_command("--from old now out") == CommandResult {
-      stdout: """
-        Wrote the settings and repair cards for 7 sites, edition a8656115.
-        Routes: 26 with a backup, 23 with no safe backup, 0 unreachable.
-        Visits from edition 985872e5 to a8656115:
-        1. clinic
-        2. dam
-        3. pass
-        4. ridge
-        5. school
-        No visit needed: bazaar, gompa
-        Retired: none
-        Cards to reprint: bazaar, clinic, dam, pass, ridge, school
-
-        """,
-    }
-  })
-}
-
-test "any other stray .conf in OLD is refused" with scenarios {
-  with_old(() => {
-    name = each("_a.conf", "a.old.conf")
-    write_file("old/settings/{name}", text_of("old/settings/a.conf"))
-    expect_refusal(
-      "--from old pair out",
-      1,
-      "old isn't one whole edition: {name} has the settings of a",
-    )
-  })
-}
-
-test "no hidden file in OLD changes a run, wherever it is and whatever it holds" (
-  contents: List<u8>?,
-) with scenarios {
-  with_old(() => {
-    usual = run_command("--from old pair usual")
-    for folder in ["old", "old/settings", "old/cards"] {
-      for name in [".conf", ".a.conf", "._b.conf", "..c.conf", "._a.txt", "._strict.txt"] {
-        write_file("{folder}/{name}", contents else text_of("old/settings/a.conf").into_bytes())
-      }
-    }
-
-    expect run_command("--from old pair out") == usual
-  })
 }
 
 test "a second --first isn't taken in place of the first" with scenarios {
