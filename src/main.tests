@@ -1,7 +1,9 @@
 // Tests of a plain run and of the command line. Those in runs/ take the command's other subjects in
 // turn. They all run the real main on a simulated machine.
 import server/scenarios { CommandResult, read_file, run_command, write_file }
-import ./runs/helpers { example, expect_refusal, has_line, pair, with_old, with_tool }
+import ./runs/helpers {
+  example, expect_refusal, has_line, pair, second_gateway, with_change, with_old, with_tool,
+}
 
 test "each relay gets a settings file and a card" with scenarios {
   with_tool(() => {
@@ -54,12 +56,9 @@ test "--first without --from writes nothing" with scenarios {
 }
 
 test "a second --first isn't taken in place of the first" with scenarios {
-  with_tool(() => {
-    write_file("earlier", example)
-    write_file("now", example + "gateway clinic")
-    expect run_command("earlier old").exit_code == 0
+  with_change(example, second_gateway, () => {
     expect_refusal(
-      "--from old --first dam --first pass now out",
+      "--from old --first dam --first pass after out",
       2,
       "--first was given twice (see --help)",
     )

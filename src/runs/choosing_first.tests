@@ -1,7 +1,8 @@
 // Tests of --first.
-import server/scenarios { CommandResult, read_file, run_command, write_file }
+import server/scenarios { CommandResult, run_command, write_file }
 import ./helpers {
-  example, expect_refusal, expect_visits, pair, populated, text_of, with_old, with_tool,
+  example, expect_refusal, expect_visits, pair, populated, second_gateway, second_gateway_output,
+  text_of, with_change, with_old,
 }
 
 const four_sites = "bazaar clinic dam gompa"
@@ -51,7 +52,7 @@ test "the README's example of --first runs as shown" with scenarios {
       Retired: none
       Cards to reprint: bazaar, clinic, dam, pass, ridge, school
       """,
-    options: "--from old --first school",
+    options: "--first school",
   )
 }
 
@@ -71,7 +72,7 @@ test "after a link falls, the chosen visit is step 1" with scenarios {
       Retired: none
       Cards to reprint: bazaar, clinic, dam, gompa
       """,
-    options: "--from old --first dam",
+    options: "--first dam",
   )
 }
 
@@ -93,7 +94,7 @@ test "the later steps start from how the chosen visit leaves the valley" with sc
       Retired: none
       Cards to reprint: bazaar, clinic, dam, gompa
       """,
-    options: "--from old --first dam",
+    options: "--first dam",
   )
 }
 
@@ -115,7 +116,7 @@ test "a new site can be chosen, and is spelled as in the valley" with scenarios 
       Retired: none
       Cards to reprint: Bazaar, Clinic, Dam, Gompa, Mill
       """,
-    options: "--from old --first MILL",
+    options: "--first MILL",
   )
 }
 
@@ -135,29 +136,12 @@ test "after the chosen visit, the last relays may still go together" with scenar
       Retired: none
       Cards to reprint: bazaar, clinic, dam, gompa
       """,
-    options: "--from old --first gompa",
+    options: "--first gompa",
   )
 }
 
 test "choosing a site that needs no visit changes nothing" with scenarios {
-  expect_visits(
-    example,
-    example + "gateway clinic",
-    """
-      Wrote the settings and repair cards for 7 sites, edition a8656115.
-      Routes: 26 with a backup, 23 with no safe backup, 0 unreachable.
-      Visits from edition 985872e5 to a8656115:
-      1. clinic
-      2. dam
-      3. pass
-      4. ridge
-      5. school
-      No visit needed: bazaar, gompa
-      Retired: none
-      Cards to reprint: bazaar, clinic, dam, pass, ridge, school
-      """,
-    options: "--from old --first gompa",
-  )
+  expect_visits(example, second_gateway, second_gateway_output, options: "--first gompa")
 }
 
 test "--first with a site that the valley lacks writes nothing" with scenarios {
@@ -172,16 +156,17 @@ test "--first with a site that the valley lacks writes nothing" with scenarios {
   })
 }
 
-test "a retired site can't be chosen, and nor can any without --from" with scenarios {
-  with_tool(() => {
-    kept = "{four_links}; link dam gompa 100%"
-    write_file("earlier", populated("{four_sites} mill: {kept}; link gompa mill 90%"))
-    write_file("now", populated("{four_sites}: {kept}"))
-    expect run_command("earlier old").exit_code == 0
-    expect_refusal("--from old --first mill now out", 2, "--first: now has no site named \"mill\"")
-    expect_refusal("--first dam now out", 2, "--first needs --from (see --help)")
-    expect read_file("out/settings/dam.conf") is none
-  })
+test "a retired site can't be chosen" with scenarios {
+  kept = "{four_links}; link dam gompa 100%"
+  with_change(
+    populated("{four_sites} mill: {kept}; link gompa mill 90%"),
+    populated("{four_sites}: {kept}"),
+    () => expect_refusal(
+      "--from old --first mill after out",
+      2,
+      "--first: after has no site named \"mill\"",
+    ),
+  )
 }
 
 test "a first visit that isn't safe writes nothing" with scenarios {

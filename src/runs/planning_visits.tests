@@ -1,6 +1,8 @@
 // Tests of the visits that --from prints and saves.
 import server/scenarios { CommandResult, read_file, run_command }
-import ./helpers { example, expect_visits, populated, text_of, with_old }
+import ./helpers {
+  example, expect_visits, populated, second_gateway, second_gateway_output, text_of, with_old,
+}
 
 test "--from adds the visits, and changes nothing else" with scenarios {
   with_old(() => {
@@ -17,19 +19,7 @@ test "--from adds the visits, and changes nothing else" with scenarios {
 }
 
 test "a second gateway needs visits to some of the relays" with scenarios {
-  expect_visits(example, example + "gateway clinic", """
-    Wrote the settings and repair cards for 7 sites, edition a8656115.
-    Routes: 26 with a backup, 23 with no safe backup, 0 unreachable.
-    Visits from edition 985872e5 to a8656115:
-    1. clinic
-    2. dam
-    3. pass
-    4. ridge
-    5. school
-    No visit needed: bazaar, gompa
-    Retired: none
-    Cards to reprint: bazaar, clinic, dam, pass, ridge, school
-    """)
+  expect_visits(example, second_gateway, second_gateway_output)
 }
 
 test "a change that leaves the tables alone only needs new cards" with scenarios {

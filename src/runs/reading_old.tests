@@ -1,6 +1,9 @@
 // Tests of what --from accepts as OLD, and what it refuses.
-import server/scenarios { CommandResult, remove_file, run_command, write_file }
-import ./helpers { example, expect_refusal, pair, populated, text_of, with_old, with_tool }
+import server/scenarios { remove_file, run_command, write_file }
+import ./helpers {
+  example, expect_output, expect_refusal, populated, second_gateway, second_gateway_output, text_of,
+  with_change, with_old, with_tool,
+}
 
 // A file as it was written before there was a --from.
 fn write_old_settings(relay: Str, label: Str, rows: [Str]) {
@@ -40,33 +43,13 @@ test "stray files and a comment that isn't UTF-8 don't matter, and a lost card i
 }
 
 test "an OLD that a Mac copied to a memory stick is read as usual" with scenarios {
-  with_tool(() => {
-    write_file("earlier", example)
-    write_file(
-      "now",
-      example + "gateway clinic\nserves pass Tal (upper), Ward #3, Ward No. 4, वडा ३\n",
-    )
-    expect run_command("earlier old").exit_code == 0
+  after = second_gateway + "serves pass Tal (upper), Ward #3, Ward No. 4, वडा ३\n"
+  with_change(example, after, () => {
     for name in ["settings/._clinic.conf", "settings/._dam.conf", "cards/._dam.txt"] {
       write_file("old/{name}", "Mac OS X\nATTR com.apple.quarantine\n")
     }
 
-    expect run_command("--from old now out") == CommandResult {
-      stdout: """
-        Wrote the settings and repair cards for 7 sites, edition a8656115.
-        Routes: 26 with a backup, 23 with no safe backup, 0 unreachable.
-        Visits from edition 985872e5 to a8656115:
-        1. clinic
-        2. dam
-        3. pass
-        4. ridge
-        5. school
-        No visit needed: bazaar, gompa
-        Retired: none
-        Cards to reprint: bazaar, clinic, dam, pass, ridge, school
-
-        """,
-    }
+    expect_output(second_gateway_output)
   })
 }
 
