@@ -2,8 +2,10 @@
 // turn. They all run the real main on a simulated machine.
 import server/scenarios { CommandResult, read_file, run_command, write_file }
 import ./runs/helpers {
-  example, expect_refusal, has_line, pair, second_gateway, with_change, with_old, with_tool,
+  example, expect_refusal, has_line, pair, second_gateway, triangle, with_change, with_old,
+  with_tool,
 }
+import ./samples { valley_text }
 
 test "each relay gets a settings file and a card" with scenarios {
   with_tool(() => {
@@ -44,6 +46,35 @@ test "a site with no way to a gateway gets its files, and a warning" with scenar
   })
 }
 
+test "sites that only link to each other get their files too" with scenarios {
+  with_tool(() => {
+    write_file(
+      "split",
+      valley_text(
+        "bazaar clinic dam gompa pass: {triangle}; link gompa pass 75%; serves gompa Lete"
+      ),
+    )
+    expect run_command("split out") == CommandResult {
+      stdout: """
+        Wrote the settings and repair cards for 5 sites, edition 64572184.
+        Routes: 4 with a backup, 7 with no safe backup, 14 unreachable.
+
+        """,
+      stderr: """
+        relays: warning: no links lead from the site "gompa" to a gateway
+        relays: warning: no links lead from the site "pass" to a gateway
+        relays: warning: the village "Lete" has no service even with every site working
+
+        """,
+    }
+
+    expect has_line(
+      "out/cards/pass.txt",
+      "- Can't be reached at all: internet, bazaar, clinic, dam",
+    )
+  })
+}
+
 test "a valley with no villages gets a warning" with scenarios {
   with_tool(() => {
     expect run_command("other out").stderr
@@ -75,6 +106,12 @@ test "any option that's given twice writes nothing, even with the same value" wi
       "{again.replace("=", " ").cut(' ').0} was given twice (see --help)",
     )
   })
+}
+
+test "--strict can't be given both before and after the operands" with scenarios {
+  with_tool(
+    () => expect_refusal("--strict pair out --strict", 2, "--strict was given twice (see --help)")
+  )
 }
 
 test "a folder that's named --strict isn't a repeat" with scenarios {

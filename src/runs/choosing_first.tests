@@ -1,9 +1,12 @@
 // Tests of --first.
 import server/scenarios { CommandResult, run_command, write_file }
+import ../samples { valley_text }
 import ./helpers {
   example, expect_refusal, expect_visits, pair, populated, second_gateway, second_gateway_output,
   text_of, with_change, with_old,
 }
+
+const unsafe_advice = "would start a loop, break a working route or cut off a village, so choose another site or leave out --first"
 
 const four_sites = "bazaar clinic dam gompa"
 const four_links = """
@@ -173,11 +176,21 @@ test "a first visit that isn't safe writes nothing" with scenarios {
   with_old(() => {
     // With its new table, a would send its traffic to b, whose old table sends it back.
     write_file("moved", pair.replace("gateway a", "gateway b"))
-    expect_refusal(
-      "--from old --first A moved out",
-      2,
-      "visiting a first would start a loop, break a working route or cut off a village, so choose another site or leave out --first",
-    )
+    expect_refusal("--from old --first A moved out", 2, "visiting a first {unsafe_advice}")
     expect run_command("--from old --first b moved out").stdout.contains("\n1. b\n2. a\n")
   })
+}
+
+test "when the gateway moves along a line, the old one can't be visited first" with scenarios {
+  line = "bazaar clinic dam: link bazaar clinic 90%; link clinic dam 90%"
+  villages = "serves clinic Tal; serves dam Kot"
+  with_change(
+    valley_text("{line}; {villages}; gateway bazaar"),
+    valley_text("{line}; {villages}; gateway dam"),
+    () => expect_refusal(
+      "--from old --first bazaar after out",
+      2,
+      "visiting bazaar first {unsafe_advice}",
+    ),
+  )
 }

@@ -25,6 +25,12 @@ pub const pair = "site a\nsite b\ngateway a\nlink a b 90%\nserves b Tal\n"
 pub const other_pair = "site a\nsite c\ngateway c\nlink a c 90%\n"
 pub const grown_pair = pair + "site c\nlink b c 90%\n"
 
+// The lines of a shorthand for a valley that has the sites bazaar, clinic and dam.
+pub const triangle = """
+  gateway bazaar; link bazaar clinic 90%; link bazaar dam 80%; link clinic dam 70%
+  serves clinic Tal; serves dam Kot
+  """
+
 // The shorthand's valley, with a village at each site.
 pub fn populated(shorthand: Str) -> Text {
   valley_text(shorthand)

@@ -1,5 +1,6 @@
 // Tests of what --from accepts as OLD, and what it refuses.
 import server/scenarios { remove_file, run_command, write_file }
+import ../samples { valley_text }
 import ./helpers {
   example, expect_output, expect_refusal, populated, second_gateway, second_gateway_output, text_of,
   with_change, with_old, with_tool,
@@ -39,6 +40,29 @@ test "stray files and a comment that isn't UTF-8 don't matter, and a lost card i
     remove_file("old/cards/b.txt")
     expect run_command("--from old pair out").stdout
       .ends_with("No visit needed: a, b\nRetired: none\nCards to reprint: b\n")
+  })
+}
+
+test "files that a Windows editor saved are read as usual" with scenarios {
+  valley = valley_text("""
+    गुम्बा डाँडा बजार: gateway बजार; link गुम्बा डाँडा 70%; link गुम्बा बजार 40%
+    link डाँडा बजार 90%; serves डाँडा ताल; serves गुम्बा वडा ३
+    """)
+  with_change(valley, "\u{feff}" + valley.replace("\n", "\r\n"), () => {
+    remove_file("old/cards/गुम्बा.txt")
+    for site in ["गुम्बा", "डाँडा", "बजार"] {
+      path = "old/settings/{site}.conf"
+      write_file(path, text_of(path).replace("\n", "\r\n"))
+    }
+
+    expect_output("""
+      Wrote the settings and repair cards for 3 sites, edition 5cadffa4.
+      Routes: 4 with a backup, 5 with no safe backup, 0 unreachable.
+      Visits from edition 5cadffa4 to 5cadffa4:
+      No visit needed: गुम्बा, डाँडा, बजार
+      Retired: none
+      Cards to reprint: गुम्बा
+      """)
   })
 }
 

@@ -1,6 +1,7 @@
 // Tests of a valley's file that the command refuses.
 import server/scenarios { CommandResult, read_file, run_command, write_file }
-import ./helpers { expect_refusal, pair, with_tool }
+import ../samples { valley_text }
+import ./helpers { expect_refusal, pair, triangle, with_tool }
 
 const two_spurs = "site g\nsite a\nsite b\ngateway g\nlink g a 90%\nlink g b 90%\n"
 
@@ -33,6 +34,17 @@ test "a valley with mistakes writes nothing" with scenarios {
     }
 
     expect read_file("out/settings/a.conf") is none
+  })
+}
+
+test "a link that's repeated the other way round is refused" with scenarios {
+  with_tool(() => {
+    write_file("twice", valley_text("bazaar clinic dam: {triangle}; link DAM clinic 60%"))
+    expect_refusal(
+      "twice out",
+      1,
+      "twice:10: \"DAM\" and \"clinic\" are already linked: one line covers both directions",
+    )
   })
 }
 

@@ -18,6 +18,13 @@ test "new settings are never mixed with old ones" with scenarios {
   })
 }
 
+test "a folder that has any other file in it is left alone" with scenarios {
+  with_tool(() => {
+    write_file("out/plan.txt", "Take a ladder.\n")
+    expect_refusal("pair out", 3, "out already exists, so choose a new name")
+  })
+}
+
 test "a folder that can't be created is named once" with scenarios {
   with_tool(() => {
     expect run_command("pair no/out") == CommandResult {

@@ -1,6 +1,7 @@
 // Tests of --strict, and of strict.txt, which tells the next run about it.
 import server/scenarios { CommandResult, read_file, run_command, write_file }
-import ./helpers { example, has_line, pair, text_of, with_old, with_tool }
+import ../samples { valley_text }
+import ./helpers { example, expect_output, has_line, pair, text_of, triangle, with_old, with_tool }
 
 const strict_warning = "Warning: the old edition was written with --strict, and this one wasn't.\n"
 
@@ -71,5 +72,34 @@ test "whatever OLD's strict.txt holds, it gives the warning, even with no visits
     expect run_command("--from old pair out").stdout
       .ends_with("No visit needed: a, b\nRetired: none\nCards to reprint: none\n{strict_warning}")
     expect run_command("--strict --from old pair kept").stdout.ends_with("Cards to reprint: none\n")
+  })
+}
+
+test "both warnings follow the visits, even with --first" with scenarios {
+  shorthand = """
+    bazaar clinic dam gompa: {triangle}
+    link clinic gompa 50%; link dam gompa 60%; serves gompa Lete
+    """
+  with_tool(() => {
+    write_file("before", valley_text(shorthand))
+    write_file("after", valley_text(shorthand.replace("gompa", "mill")))
+    expect run_command("--strict before old").exit_code == 0
+    expect_output(
+      """
+        Wrote the settings and repair cards for 4 sites, edition 498aa95d.
+        Routes: 10 with a backup, 6 with no safe backup, 0 unreachable.
+        Visits from edition 7c2550ed to 498aa95d:
+        1. mill (new)
+        2. bazaar
+        3. clinic
+        4. dam
+        No visit needed: none
+        Retired: gompa
+        Cards to reprint: bazaar, clinic, dam, mill
+        Warning: if a working site was only renamed, this order can cut off its villages. Keep its old name.
+        Warning: the old edition was written with --strict, and this one wasn't.
+        """,
+      options: "--first mill",
+    )
   })
 }
