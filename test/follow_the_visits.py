@@ -1,6 +1,7 @@
 #!/usr/bin/env python3
 """Runs $PROGRAM with --from and --first on generated changes to a valley, and compares visits.txt with
-a slow model of the tickets' rules. The model reads the written files, and follows every route afresh."""
+a slow model of the rules in README.md and NOTES.md. The model reads the written files, and follows every
+route afresh. It then times two changes to a valley of 200 sites that are slow to plan."""
 import os
 import random
 import re
@@ -15,6 +16,9 @@ RENAME_WARNING = (
     "Warning: if a working site was only renamed, this order can cut off its villages. Keep its old name."
 )
 STRICT_WARNING = "Warning: the old edition was written with --strict, and this one wasn't."
+
+# Planning the visits for 200 sites has to take less than this. README.md gives the usual times.
+MAX_SECONDS = 10
 
 
 @dataclass
@@ -199,11 +203,11 @@ def check_first(valley, folder, options, first, old_files, usual_files, drops_st
 
 def check(seed, tally, renames):
     rng = random.Random(seed)
-    earlier, valley = generate(rng, 2 + seed % 9)
+    old_valley, valley = generate(rng, 2 + seed % 9)
     if renames:
         valley = rename(valley, rng.choice(valley.sites))
     old_options = rng.choice([[], [], ["--strict"]])
-    run(earlier, f"old-{seed}", *old_options)
+    run(old_valley, f"old-{seed}", *old_options)
     old_files = read_files(f"old-{seed}")
     options = ["--from", f"old-{seed}", *rng.choice([[], [], ["--strict"]])]
     printed = run(valley, f"new-{seed}", *options)
@@ -217,15 +221,15 @@ def check(seed, tally, renames):
     assert read_files(f"old-{seed}") == old_files, seed
 
 
-def check_size(name, earlier, valley):
-    """The ticket allows ten seconds. This counts processor time, since the machine may be busy."""
-    run(earlier, f"{name}-old")
+def check_size(name, old_valley, valley):
+    """Times a change with and without --first. It counts processor time, since the machine may be busy."""
+    run(old_valley, f"{name}-old")
     for folder, options in [(f"{name}-new", []), (f"{name}-first", ["--first", valley.sites[-1]])]:
         start = resource.getrusage(resource.RUSAGE_CHILDREN).ru_utime
         printed = run(valley, folder, "--from", f"{name}-old", *options)
         seconds = resource.getrusage(resource.RUSAGE_CHILDREN).ru_utime - start
         print(f"{folder}: {seconds:.1f} s, {len(printed.splitlines()) - 6} steps")
-        assert "No visit needed: none" in printed and seconds < 10, folder
+        assert "No visit needed: none" in printed and seconds < MAX_SECONDS, folder
 
 
 tally = Counter()
