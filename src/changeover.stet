@@ -2,7 +2,7 @@
 import ./edition { Edition }
 import ./mesh { Site }
 import ./plan { Destination, Entry, Plan }
-import ./statements { name_key }
+import ./spelling { name_key }
 
 // An old table's rows for the new plan's destinations, with sites numbered as in the new plan. A
 // retired site has a number after the last, so no link leads to it.

@@ -4,7 +4,7 @@ import ./mesh { Site }
 import ./paths { Hop }
 import ./plan { Destination, Entry, hash_tables }
 import ./settings_file { Row, Settings }
-import ./statements { name_key }
+import ./spelling { name_key }
 import ./valley { SiteDetails }
 
 pub const extension = ".conf"
@@ -102,7 +102,7 @@ fn entry_of(row: Row, numbers: Map<Text, Site>) -> Entry {
 }
 
 fn destination_named(name: Str, numbers: Map<Text, Site>) -> Destination {
-  if name == statements.internet { :internet } else { :site(site_named(name, numbers)) }
+  if name == spelling.internet { :internet } else { :site(site_named(name, numbers)) }
 }
 
 fn site_named(name: Str, numbers: Map<Text, Site>) -> Site {

@@ -4,7 +4,7 @@ import ./backups { Caution, leads_to }
 import ./forwarding { Forwarding }
 import ./mesh { Site }
 import ./paths { Hop }
-import ./statements
+import ./spelling
 import ./valley { SiteDetails, Valley }
 
 pub type Destination = internet | site(Site)
@@ -72,7 +72,7 @@ pub fn Plan.name(self, destination: Destination) -> Str {
   claim result == if destination is :site(site) { @valley.sites[site].name } else { "internet" }
 
   match destination {
-    :internet => statements.internet
+    :internet => spelling.internet
     :site(site) => @valley.name(site)
   }
 }

@@ -2,7 +2,7 @@
 import unicode
 import ./mesh { Site }
 import ./plan { Destination, Plan }
-import ./statements { is_line_break }
+import ./spelling { is_line_break }
 import ./valley { Valley }
 
 // What a file says, with its names as they're spelled there.

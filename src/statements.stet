@@ -1,6 +1,7 @@
 // Reads one line of a valley's file.
 import unicode
 import ./mesh { Quality }
+import ./spelling { as_seen, internet, is_line_break, name_key }
 
 pub type Statement =
   | site(name: Text)
@@ -10,9 +11,6 @@ pub type Statement =
   | note(site: Text, text: Text)
 
 pub data BadLine { message: Text }
-
-// The name of the destination that any gateway provides.
-pub const internet = "internet"
 
 table Keyword | example: Str {
   site        | "site ridge"
@@ -58,23 +56,12 @@ pub fn parse(line: Str) -> Statement? {
   }
 }
 
-pub fn is_line_break(c: Char) -> Bool { c is '\n'..='\r' | '\u{85}' | '\u{2028}' | '\u{2029}' }
-
 // Within a line, only a # that stands alone starts a comment, so that "Ward #3" can be a name.
 fn words_before_comment(line: Str) -> List<Str> {
   var words = unicode.words(line)
   if words.first() is some(first) and first.starts_with("#") { return [] }
   if words.find_where(word => word == "#") is some(comment) { words.truncate(comment) }
   words
-}
-
-// Two names mean the same site or village if they have the same key. It leaves out case, and the
-// characters that can't be seen, such as the joiners that some keyboards add.
-pub fn name_key(name: Str) -> Text { unicode.name_key(as_seen(name)) }
-
-fn as_seen(name: Str) -> Text {
-  visible = unicode.split_where(name, unicode.is_default_ignorable).join("")
-  unicode.words(visible).join(" ")
 }
 
 // A site's name becomes the name of its files, and a single word in the settings.

@@ -1,6 +1,7 @@
 // A valley as its volunteers describe it: named sites, links, gateways and villages.
 import ./mesh { Mesh, Site }
-import ./statements { BadLine, Statement, name_key }
+import ./spelling { name_key }
+import ./statements { BadLine, Statement }
 
 pub data SiteDetails { name: Text, notes: List<Text> = [] }
 
