@@ -10,7 +10,10 @@ pub type Statement =
   | serves(site: Text, villages: List<Text>)
   | note(site: Text, text: Text)
 
-pub data BadLine { message: Text }
+// There are several messages only if several of a line's villages have a slip in their names.
+pub data BadLine { messages: List<Text> }
+
+fn BadLine.new(take message: Text) -> BadLine { BadLine { messages: [message] } }
 
 table Keyword | example: Str {
   site        | "site ridge"
@@ -24,26 +27,23 @@ table Keyword | example: Str {
 pub fn parse(line: Str) -> Statement? {
   // An editor shows what follows as a line of its own, so not even a comment may swallow it.
   if unicode.trim(line).chars.any(is_line_break) {
-    fail BadLine {
-      message: "this line has an unusual line break in it: end each line with LF or CR LF",
-    }
+    fail BadLine("this line has an unusual line break in it: end each line with LF or CR LF")
   }
 
   words = words_before_comment(line)
   first = try words.first()
   if words.any(word => word.chars.any(c => c.is_unsafe_to_print())) {
-    fail BadLine { message: "this line has a control character or a text direction mark" }
+    fail BadLine("this line has a control character or a text direction mark")
   }
 
-  keyword = Keyword.from_name(first.lower_ascii()) else fail BadLine {
-    message: "a line starts with site, gateway, link, serves or note, not \"{first}\"",
-  }
+  keyword = Keyword.from_name(first.lower_ascii())
+    else fail BadLine("a line starts with site, gateway, link, serves or note, not \"{first}\"")
 
   // Only the writer knows whether "Ward # 3" is a name, or a name and a comment.
   if keyword is :serves | :note and unicode.words(line).has("#") {
-    fail BadLine {
-      message: "a # that stands alone is unclear here: put a comment on its own line, or leave out the space, as in \"Ward #3\"",
-    }
+    fail BadLine(
+      "a # that stands alone is unclear here: put a comment on its own line, or leave out the space, as in \"Ward #3\""
+    )
   }
 
   match (keyword, words[1..]) {
@@ -52,7 +52,7 @@ pub fn parse(line: Str) -> Statement? {
     (:link, [a, b, quality]) => :link(a, b, parse_quality(quality))
     (:serves, [site, _, ..]) => :serves(site, village_names(words[2..].join(" ")))
     (:note, [site, _, ..]) => :note(site, words[2..].join(" "))
-    else => fail BadLine { message: "expected a line like \"{keyword.example}\"" }
+    else => fail BadLine("expected a line like \"{keyword.example}\"")
   }
 }
 
@@ -67,13 +67,13 @@ fn words_before_comment(line: Str) -> List<Str> {
 // A site's name becomes the name of its files, and a single word in the settings.
 fn new_site_name(name: Str) -> Text {
   if name.starts_with("-") or name_key(name).is_empty() or not name.chars.all(is_name_char) {
-    fail BadLine {
-      message: "\"{name}\" can't name a site: use letters, digits, _ and -, and don't start with -",
-    }
+    fail BadLine(
+      "\"{name}\" can't name a site: use letters, digits, _ and -, and don't start with -"
+    )
   }
 
   if name_key(name) == internet {
-    fail BadLine { message: "\"{name}\" can't name a site, since it's what the gateways lead to" }
+    fail BadLine("\"{name}\" can't name a site, since it's what the gateways lead to")
   }
 
   name
@@ -94,27 +94,31 @@ fn parse_quality(word: Str) -> Quality {
     return quality
   }
 
-  fail BadLine { message: "a link's quality is a whole number from 1% to 100%, not \"{word}\"" }
+  fail BadLine("a link's quality is a whole number from 1% to 100%, not \"{word}\"")
 }
 
+// A missing name or a remark means that the list wasn't split as its writer meant, so it's the only
+// mistake that's given. Otherwise each name is judged by itself.
 fn village_names(list: Str) -> List<Text> {
   names: List<Text> = unicode.split_where(list, is_comma).map(name => Text(name.trim()))
   if names.any(name => name_key(name).is_empty()) {
-    fail BadLine { message: "a village's name is missing beside a comma" }
+    fail BadLine("a village's name is missing beside a comma")
   }
 
   if names.first_where(name => has_remark(name)) is some(name) {
-    fail BadLine {
-      message: "\"{name}\" can't name a village: put a comment on its own line, and use # only before a number",
-    }
+    fail BadLine(
+      "\"{name}\" can't name a village: put a comment on its own line, and use # only before a number"
+    )
   }
 
+  slips = names.filter_map(name => slip_in_village(name))
+  if not slips.is_empty() { fail BadLine { messages: slips } }
   names
 }
 
 // A stray comma or full stop makes a village that doesn't exist, and so a wrong card. If this name
 // shows such a slip, says how to mend it.
-pub fn slip_in_village(name: Str) -> Text? {
+fn slip_in_village(name: Str) -> Text? {
   seen = as_seen(name)
   refusal = "\"{name}\" can't name a village"
   if not seen.chars.any(unicode.is_letter) {

@@ -26,12 +26,15 @@ test "a site's name can't be a path, an option or the internet" {
 test "a quality has to be a percentage" {
   word = each("0%", "101%", "90", "1", "0.9", "-5%", "97.5%", "%", "99999999999999999999%")
   expect parse("link a b {word}") fails BadLine {
-    message: "a link's quality is a whole number from 1% to 100%, not \"{word}\"",
+    messages: ["a link's quality is a whole number from 1% to 100%, not \"{word}\""],
   }
 }
 
 test "a malformed line is refused" {
-  expect parse("site upper ridge") fails BadLine { message: "expected a line like \"site ridge\"" }
+  expect parse("site upper ridge") fails BadLine {
+    messages: ["expected a line like \"site ridge\""],
+  }
+
   expect parse(
     each("site", "gateway a b", "link a b", "serves a", "note a", "sight a")
   ) fails BadLine { .. }
@@ -44,6 +47,23 @@ test "a remark doesn't become part of a village's name" {
   expect parse("serves a Tal" + each(" #seasonal, ask Pema", " ## old", "# May")) fails BadLine {
     ..,
   }
+}
+
+fn messages_for(line: Str) -> List<Text> {
+  _ = parse(line) catch e { return e.messages }
+  []
+}
+
+test "each village with a slip in its name is listed, in order" {
+  expect messages_for("serves a Tal., Kot, 2, (Lek").map(message => message.cut(' ').0)
+    == [`"Tal."`, `"2"`, `"(Lek"`]
+}
+
+test "a missing name or a remark is the only mistake that's given for its line" {
+  expect messages_for("serves a 2, Tal #old,") == ["a village's name is missing beside a comma"]
+  expect messages_for("serves a 2, Tal #old, Kot #new") == [
+    `"Tal #old" can't name a village: put a comment on its own line, and use # only before a number`,
+  ]
 }
 
 table Piece | text: Str {

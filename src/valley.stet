@@ -1,7 +1,7 @@
 // A valley as its volunteers describe it: named sites, links, gateways and villages.
 import ./mesh { Mesh, Site }
 import ./spelling { name_key }
-import ./statements { BadLine, Statement }
+import ./statements { Statement }
 
 pub data SiteDetails { name: Text, notes: List<Text> = [] }
 
@@ -28,6 +28,9 @@ pub data Mistake { line: Int?, message: Text }
 pub data Invalid { mistakes: List<Mistake> }
 
 type Line { number: Int, statement: Statement }
+
+// A line that can be read doesn't fit with the rest of the file.
+type Contradiction { message: Text }
 
 // The valley so far. The maps' keys are from `name_key`.
 type Draft { valley: Valley, sites: Map<Text, Site>, villages: Map<Text, Village> = Map() }
@@ -72,18 +75,11 @@ fn read_lines(text: Str) -> List<Line> {
   var lines = List<Line>(), mistakes = List<Mistake>()
   for index, line in text.lines() {
     parsed = statements.parse(line) catch e {
-      mistakes.push(Mistake { line: index + 1, message: e.message })
+      for message in e.messages { mistakes.push(Mistake { line: index + 1, message }) }
       continue
     }
 
-    statement = parsed else continue
-    if statement is :serves(_, villages) {
-      for message in villages.filter_map(name => statements.slip_in_village(name)) {
-        mistakes.push(Mistake { line: index + 1, message })
-      }
-    }
-
-    lines.push(Line { number: index + 1, statement })
+    if parsed is some(statement) { lines.push(Line { number: index + 1, statement }) }
   }
 
   if not mistakes.is_empty() { fail Invalid { mistakes } }
@@ -113,7 +109,7 @@ fn Draft.with_sites(lines: [Line], edit mistakes: List<Mistake>) -> Draft {
 }
 
 fn Draft.site(self, name: Str) -> Site {
-  @sites.get(name_key(name)) else fail BadLine { message: "there's no site named \"{name}\"" }
+  @sites.get(name_key(name)) else fail Contradiction { message: "there's no site named \"{name}\"" }
 }
 
 fn Draft.apply(edit self, statement: Statement) {
@@ -130,9 +126,12 @@ fn Draft.apply(edit self, statement: Statement) {
     }
     :link(first, second, quality) => {
       (a, b) = (@site(first), @site(second))
-      if a == b { fail BadLine { message: "\"{first}\" can't link to itself" } }
+      if a == b {
+        fail Contradiction { message: "\"{first}\" can't link to itself" }
+      }
+
       if @valley.mesh.are_linked(a, b) {
-        fail BadLine {
+        fail Contradiction {
           message: "\"{first}\" and \"{second}\" are already linked: one line covers both directions",
         }
       }
