@@ -93,10 +93,11 @@ fn describe(plan: Plan, cause: Cause) -> Text {
 }
 
 fn links(plan: Plan, site: Site) -> List<Text> {
+  to_internet = plan.entry(site, :internet)
   plan.valley.mesh.neighbors[site].sorted_by(neighbor => neighbor.site).map(neighbor => {
-    role = if plan.to_internet.best.routes[site].hop == :via(neighbor.site) {
+    role = if to_internet.hop == :via(neighbor.site) {
       ", the preferred way to the internet"
-    } else if plan.to_internet.backups[site] == neighbor.site {
+    } else if to_internet.backup == neighbor.site {
       ", the backup way to the internet"
     } else {
       ""
@@ -107,18 +108,17 @@ fn links(plan: Plan, site: Site) -> List<Text> {
 }
 
 fn exposed_destinations(plan: Plan, site: Site) -> List<Text> {
-  var reachable = List<Text>(), unreachable = List<Text>()
+  var exposed = List<Text>(), unreachable = List<Text>()
   for destination in plan.destinations_from(site) {
-    table = plan.to(destination)
-    if table.best.routes[site].hop is :unreachable {
-      unreachable.push(plan.name(destination))
-    } else if table.backups[site] is none {
-      reachable.push(plan.name(destination))
+    match plan.entry(site, destination).protection() {
+      :has_backup => {}
+      :lacks_backup => exposed.push(plan.name(destination))
+      :unreachable => unreachable.push(plan.name(destination))
     }
   }
 
   var items = List<Text>()
-  if not reachable.is_empty() { items.push(reachable.join(", ")) }
+  if not exposed.is_empty() { items.push(exposed.join(", ")) }
   if not unreachable.is_empty() {
     items.push("Can't be reached at all: {unreachable.join(", ")}")
   }

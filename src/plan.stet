@@ -80,6 +80,14 @@ pub fn Plan.name(self, destination: Destination) -> Str {
 // One line of a relay's table, without its destination.
 pub data Entry { hop: Hop, backup: Site? }
 
+// What the cards and the summary say about an entry's route.
+pub type Protection = has_backup | lacks_backup | unreachable
+
+pub fn Entry.protection(self) -> Protection {
+  if @hop is :unreachable { return :unreachable }
+  if @backup is none { :lacks_backup } else { :has_backup }
+}
+
 pub fn Plan.entry(self, relay: Site, destination: Destination) -> Entry {
   table = @to(destination)
   Entry { hop: table.best.routes[relay].hop, backup: table.backups[relay] }

@@ -5,6 +5,13 @@ const square = "link a b 90%\nlink b c 90%\nlink c d 90%\nlink d a 90%\n"
 
 fn edition_of(text: Str) -> Text { Plan(valley.parse(text)).edition() }
 
+test "an entry has a backup, lacks one or is unreachable" {
+  hop: Hop = each(:arrived, :via(1))
+  expect Entry { hop, backup: 2 }.protection() == :has_backup
+  expect Entry { hop, backup: none }.protection() == :lacks_backup
+  expect Entry { hop: :unreachable, backup: none }.protection() == :unreachable
+}
+
 test "the order of the lines doesn't change the edition, even where paths tie" {
   expect edition_of((sites + square).lines().reversed().join("\n")) == edition_of(sites + square)
 }

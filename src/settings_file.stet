@@ -63,14 +63,14 @@ fn row(plan: Plan, relay: Site, destination: Destination) -> List<Text> {
     names_site(result[2], "backup ", plan.valley, next)
   }
 
-  table = plan.to(destination)
-  preferred = match table.best.routes[relay].hop {
+  entry = plan.entry(relay, destination)
+  preferred = match entry.hop {
     :arrived => "by uplink"
     :via(next) => "via {plan.valley.name(next)}"
     :unreachable => "UNREACHABLE"
   }
 
-  backup = if table.backups[relay] is some(next) {
+  backup = if entry.backup is some(next) {
     "backup {plan.valley.name(next)}"
   } else {
     "NO SAFE BACKUP"

@@ -7,13 +7,10 @@ pub fn coverage(plan: Plan) -> Text {
   var protected = 0, exposed = 0, unreachable = 0
   for relay in 0..plan.valley.sites.size {
     for destination in plan.destinations_from(relay) {
-      table = plan.to(destination)
-      if table.best.routes[relay].hop is :unreachable {
-        unreachable += 1
-      } else if table.backups[relay] is none {
-        exposed += 1
-      } else {
-        protected += 1
+      match plan.entry(relay, destination).protection() {
+        :has_backup => protected += 1
+        :lacks_backup => exposed += 1
+        :unreachable => unreachable += 1
       }
     }
   }
@@ -25,7 +22,7 @@ pub fn coverage(plan: Plan) -> Text {
 pub fn warnings(plan: Plan) -> List<Text> {
   var warnings = List<Text>()
   for relay, site in plan.valley.sites {
-    if plan.to_internet.best.routes[relay].hop is :unreachable {
+    if plan.entry(relay, :internet).protection() is :unreachable {
       warnings.push("no links lead from the site \"{site.name}\" to a gateway")
     }
   }
