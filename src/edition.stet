@@ -2,7 +2,7 @@
 import unicode
 import ./mesh { Site }
 import ./paths { Hop }
-import ./plan { Destination, Entry, hash_tables }
+import ./plan { Destination, Entry, hash_tables, position_in_table, table_destinations }
 import ./settings_file { Row, Settings }
 import ./spelling { name_key }
 import ./valley { SiteDetails }
@@ -14,7 +14,8 @@ pub data File { name: Text, text: Text }
 // The files aren't one whole edition, as it was written.
 pub data NotWhole { message: Text }
 
-// Sites are numbered as they were in that run.
+// Sites are numbered as they were in that run. `entries_of` has checked that each relay's entries
+// are in the order of `table_destinations`.
 pub type Edition {
   pub readonly label: Text,
   pub readonly sites: List<SiteDetails>,
@@ -23,9 +24,7 @@ pub type Edition {
 
 // Returns none for the relay's own site, which has no row.
 pub fn Edition.entry(self, relay: Site, destination: Destination) -> Entry? {
-  :site(site) = destination else return @entries[relay][0]
-  if site == relay { return none }
-  @entries[relay][if site < relay { site + 1 } else { site }]
+  @entries[relay][try position_in_table(relay, destination)]
 }
 
 // The label is a hash of all the tables, so working it out again shows whether any was edited.
@@ -77,11 +76,7 @@ fn in_order(all: [Settings]) -> Edition {
 
 // The hash leaves out the rows' destinations, so they're checked here.
 fn entries_of(settings: Settings, relay: Site, numbers: Map<Text, Site>) -> List<Entry> {
-  var expected: List<Destination> = [:internet]
-  for site in 0..numbers.size {
-    if site != relay { expected.push(:site(site)) }
-  }
-
+  expected = table_destinations(numbers.size, relay)
   if settings.rows.map(row => destination_named(row.destination, numbers)) != expected {
     fail NotWhole {
       message: "{settings.relay} needs one row for the internet and then each other site, in order",

@@ -48,7 +48,31 @@ pub fn Plan.to(self, destination: Destination) -> read Forwarding {
   }
 }
 
-// Lists the destinations in a relay's table: the internet, and then every other site.
+// Lists the destinations in a relay's table, in its order: the internet, and then every other site.
+pub fn table_destinations(site_count: Size, relay: Site) -> List<Destination> {
+  claim result.first() == :internet
+  claim every site: Site {
+    result.has(:site(site)) == (site < site_count and site != relay)
+  }
+
+  claim every at, destination in result { position_in_table(relay, destination) == at }
+
+  var destinations: List<Destination> = [:internet]
+  for site in 0..site_count {
+    if site != relay { destinations.push(:site(site)) }
+  }
+
+  destinations
+}
+
+// The internet's line moves the sites down by one. The relay has no line for its own site, so those
+// after it move back up.
+pub fn position_in_table(relay: Site, destination: Destination) -> Int? {
+  :site(site) = destination else return 0
+  if site == relay { return none }
+  if site < relay { site + 1 } else { site }
+}
+
 pub fn Plan.destinations_from(self, relay: Site) -> List<Destination> {
   claim result.first() == :internet
   claim every site: Site {
@@ -60,12 +84,7 @@ pub fn Plan.destinations_from(self, relay: Site) -> List<Destination> {
     every i in 0..j { result[i] != result[j] }
   }
 
-  var destinations: List<Destination> = [:internet]
-  for site in 0..@valley.sites.size {
-    if site != relay { destinations.push(:site(site)) }
-  }
-
-  destinations
+  table_destinations(@valley.sites.size, relay)
 }
 
 pub fn Plan.name(self, destination: Destination) -> Str {
