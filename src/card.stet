@@ -32,12 +32,12 @@ pub fn text(plan: Plan, edition: Str, site: Site) -> Text {
   card
 }
 
-// An earlier card says all that this site's card does, apart from the edition in its heading.
-pub fn is_current(earlier: [u8], plan: Plan, site: Site) -> Bool {
-  (_, some(rest)) = earlier.cut_bytes(".conf, edition ") else return false
+// An old card says all that this site's card does, apart from the edition in its heading.
+pub fn is_current(old_card: [u8], plan: Plan, site: Site) -> Bool {
+  (_, some(rest)) = old_card.cut_bytes(".conf, edition ") else return false
   edition = rest.cut('\n').0.utf8() else return false
   edition.bytes.all(byte => byte.is_letter() or byte.is_digit())
-    and earlier == text(plan, edition, site).bytes
+    and old_card == text(plan, edition, site).bytes
 }
 
 // Each item is a bullet, whose later lines are indented.

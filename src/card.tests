@@ -93,7 +93,7 @@ test "any item fits the page, and loses nothing but spaces" (samples: List<Sampl
   expect lines.join("").replace(" ", "") == "T-" + item.replace(" ", "")
 }
 
-test "an earlier card is current if only the edition in its heading differs" {
+test "an old card is current if only the edition in its heading differs" {
   plan = Plan(valley.parse("site a\ngateway a\nnote a See a.conf, edition 0badcafe"))
   expect is_current(text(plan, each("0badcafe", plan.edition()), 0), plan, 0)
 

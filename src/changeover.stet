@@ -1,35 +1,35 @@
-// A new plan, beside the tables that the relays hold from an earlier edition.
-import ./edition { Edition }
+// A new plan, beside the tables that the relays hold from OLD.
 import ./mesh { Site }
+import ./old_files { OldTables }
 import ./plan { Destination, Entry, Plan }
 import ./spelling { name_key }
 
-// An old table's rows for the new plan's destinations, with sites numbered as in the new plan. A
+// An old table's entries for the new plan's destinations, with sites numbered as in the new plan. A
 // retired site has a number after the last, so no link leads to it.
-data OldTable { to_internet: Entry?, to_site: List<Entry?> }
+data RenumberedTable { to_internet: Entry?, to_site: List<Entry?> }
 
 pub type Changeover {
   pub readonly plan: Plan,
   pub readonly retired: List<Text>,
-  old_tables: List<OldTable?>,
+  renumbered: List<RenumberedTable?>,
   links: List<List<Bool>>,
 }
-  claim @old_tables.size == @plan.valley.sites.size and @links.size == @plan.valley.sites.size
+  claim @renumbered.size == @plan.valley.sites.size and @links.size == @plan.valley.sites.size
   claim every a, row in @links {
     row.size == @links.size
       and every b, is_linked in row { is_linked == @plan.valley.mesh.are_linked(a, b) }
   }
 
 pub spec fn has_old_table(change: Changeover, relay: Site) -> Bool {
-  relay < change.old_tables.size and change.old_tables[relay] is not none
+  relay < change.renumbered.size and change.renumbered[relay] is not none
 }
 
 // The relay's row in OLD for one of the new plan's destinations.
 pub spec fn old_row(change: Changeover, relay: Site, to: Destination) -> Entry? {
-  if relay >= change.old_tables.size { return none }
-  table = change.old_tables[relay] else return none
+  if relay >= change.renumbered.size { return none }
+  table = change.renumbered[relay] else return none
   :site(site) = to else return table.to_internet
-  if site < change.old_tables.size and site < table.to_site.size {
+  if site < change.renumbered.size and site < table.to_site.size {
     table.to_site[site]
   } else {
     none
@@ -50,41 +50,42 @@ pub spec fn table_differs(change: Changeover, relay: Site) -> Bool {
   }
 }
 
-pub fn Changeover.new(take plan: Plan, earlier: Edition) -> Changeover {
+pub fn Changeover.new(take plan: Plan, old_tables: OldTables) -> Changeover {
   claim result.plan == old plan
 
   keys = plan.valley.sites.map(site => name_key(site.name))
-  old_keys = earlier.sites.map(site => name_key(site.name))
+  old_keys = old_tables.sites.map(site => name_key(site.name))
   old_numbers: List<Site?> = keys.map(key => old_keys.find(key))
   new_numbers: List<Site> = old_keys.map(key => keys.find(key) else keys.size)
 
-  retired = earlier.sites
+  retired = old_tables.sites
     .map(site => site.name)
     .filter(name => not keys.has(name_key(name)))
     .sorted_by(name => name_key(name))
-  old_tables = old_numbers.map(number => old_table(earlier, try number, old_numbers, new_numbers))
+  renumbered =
+    old_numbers.map(number => renumbered_table(old_tables, try number, old_numbers, new_numbers))
   links = List.filled_by(
     keys.size,
     a => List.filled_by(keys.size, b => plan.valley.mesh.are_linked(a, b)),
   )
-  Changeover { plan, retired, old_tables, links }
+  Changeover { plan, retired, renumbered, links }
 }
 
-fn old_table(
-  earlier: Edition,
+fn renumbered_table(
+  old_tables: OldTables,
   relay: Site,
   old_numbers: [Site?],
   new_numbers: [Site],
-) -> OldTable? {
-  OldTable {
-    to_internet: renumbered(earlier.entry(relay, :internet), new_numbers),
+) -> RenumberedTable? {
+  RenumberedTable {
+    to_internet: renumbered_entry(old_tables.entry(relay, :internet), new_numbers),
     to_site: old_numbers.map(
-      site => renumbered(earlier.entry(relay, :site(try site)), new_numbers)
+      site => renumbered_entry(old_tables.entry(relay, :site(try site)), new_numbers)
     ),
   }
 }
 
-fn renumbered(entry: Entry?, numbers: [Site]) -> Entry? {
+fn renumbered_entry(entry: Entry?, numbers: [Site]) -> Entry? {
   Entry { hop, backup } = try entry
   Entry {
     hop: if hop is :via(next) { :via(numbers[next]) } else { hop },
@@ -103,7 +104,7 @@ pub fn Changeover.sites(self) -> List<Site> {
 pub fn Changeover.is_new(self, site: Site) -> Bool {
   claim result == not has_old_table(self, site)
 
-  @old_tables[site] is none
+  @renumbered[site] is none
 }
 
 // This is asked at every hop, so it doesn't search the relay's neighbors as the mesh does.
@@ -118,7 +119,7 @@ pub fn Changeover.old_entry(self, relay: Site, destination: Destination) -> Entr
   require if destination is :site(site) { site < @site_count() }
   claim result == old_row(self, relay, destination)
 
-  table = try @old_tables[relay]
+  table = try @renumbered[relay]
   match destination {
     :internet => table.to_internet
     :site(site) => table.to_site[site]

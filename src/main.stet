@@ -4,25 +4,25 @@ import file_trees
 import io
 import system
 import ./card
-import ./edition { File, NotWhole }
 import ./mesh { Site }
+import ./old_files { File, NotWhole, OldFolder }
 import ./plan { Plan }
 import ./settings_file
 import ./summary
 import ./valley { Invalid }
-import ./visits { OldFolder }
+import ./visits
 
 // Writes a forwarding table and a repair card for each of a valley's radio relays.
 data Options {
-  valley: cli.File,    // the file that describes the sites, links, gateways and villages
-  folder: cli.File,    // a new folder for the settings and the cards
-  strict: Bool,        // list fewer backups, so that none can loop even if many things fail at once
-  earlier: cli.File?,  // the folder that the relays were last set up from, to plan the visits
-  first: Text?,        // with --from, the site to visit first, which is refused if it isn't safe
-} where first is none or earlier is not none, "--first needs --from"
+  valley: cli.File,  // the file that describes the sites, links, gateways and villages
+  folder: cli.File,  // a new folder for the settings and the cards
+  strict: Bool,  // list fewer backups, so that none can loop even if many things fail at once
+  old_folder: cli.File?,  // the folder that the relays were last set up from, to plan the visits
+  first: Text?,  // with --from, the site to visit first, which is refused if it isn't safe
+} where first is none or old_folder is not none, "--first needs --from"
 
 Options is cli.Cli {
-  valley as "VALLEY", folder as "FOLDER", earlier as "--from OLD", first as "--first SITE"
+  valley as "VALLEY", folder as "FOLDER", old_folder as "--from OLD", first as "--first SITE"
 }
 
 table Exit       | code: u8 {
@@ -53,7 +53,7 @@ claim before file_trees.save_tree_with(_, options, _) {
 // With --from, the folder is only saved once it's known to be outside OLD.
 claim before file_trees.save_tree_with(target, _, _) {
   any cli.read<Options>(_, _, _, _, _) returned options {
-    if options.earlier is some(source) { io.is_within(target, source.path()) returned false }
+    if options.old_folder is some(named) { io.is_within(target, named.path()) returned false }
   }
 }
 
@@ -72,12 +72,15 @@ claim before visits.order(_, chosen) {
 }
 
 // The folder appears whole or not at all, and never replaces one that has files in it.
-fn save(plan: Plan, edition: Str, itinerary: Text?, folder: Path) {
+fn save(plan: Plan, edition: Str, visits_text: Text?, folder: Path) {
   proved require edition == plan.edition()
 
   // Every file comes from this one plan, and carries its edition.
-  claim before settings_file.text(source, label, _) { source == plan and label == edition }
-  claim before card.text(source, label, _) { source == plan and label == edition }
+  claim before settings_file.text(its_plan, its_edition, _) {
+    its_plan == plan and its_edition == edition
+  }
+
+  claim before card.text(its_plan, its_edition, _) { its_plan == plan and its_edition == edition }
 
   // A strict folder says so, for the next run to read, and no other does.
   claim if succeeds and plan.caution is :any_faults {
@@ -103,7 +106,7 @@ fn save(plan: Plan, edition: Str, itinerary: Text?, folder: Path) {
       tree.add_file("cards/{site.name}.txt", fill: add => add(card.text(plan, edition, relay)))
     }
 
-    if itinerary is some(text) { tree.add_file("visits.txt", fill: add => add(text)) }
+    if visits_text is some(text) { tree.add_file("visits.txt", fill: add => add(text)) }
     if plan.caution is :any_faults {
       tree.add_file(strict_file, fill: add => add("This edition was written with --strict.\n"))
     }
@@ -119,20 +122,20 @@ fn read_old(folder: Path) -> OldFolder {
   // Hidden files, such as a Mac's ._clinic.conf, are no relay's. Bytes that aren't UTF-8 do no harm
   // in a comment, and make any other line malformed.
   files = names
-    .filter(name => name.ends_with(edition.extension) and not name.starts_with("."))
+    .filter(name => name.ends_with(old_files.extension) and not name.starts_with("."))
     .map(name => File { name, text: io.read("{folder}/settings/{name}").utf8_lossy() })
 
-  var found = OldFolder {
-    edition: edition.parse(files),
+  var old_folder = OldFolder {
+    tables: old_files.parse_tables(files),
     cards: Map(),
     is_strict: top_names.has(strict_file),
   }
 
-  for site in found.edition.sites {
-    if read_card(folder, site.name) is some(contents) { found.cards[site.name] = contents }
+  for site in old_folder.tables.sites {
+    if read_card(folder, site.name) is some(contents) { old_folder.cards[site.name] = contents }
   }
 
-  found
+  old_folder
 }
 
 fn read_card(folder: Path, site: Str) -> List<u8>? {
@@ -175,24 +178,24 @@ pub fn main() -> u8 {
   }
 
   folder = options.folder.path()
-  var earlier: OldFolder? = none
-  if options.earlier?.path() is some(source) {
-    earlier = read_old(source) catch e {
+  var old_folder: OldFolder? = none
+  if options.old_folder?.path() is some(old_path) {
+    old_folder = read_old(old_path) catch e {
       return match e {
         io.Error(reason) => report(:cannot_read, "{reason}")
         NotWhole(problem) =>
-          report(:invalid_old, "{source.display()} isn't one whole edition: {problem.message}")
+          report(:invalid_old, "{old_path.display()} isn't one whole edition: {problem.message}")
       }
     }
 
-    is_inside = io.is_within(folder, source) catch e {
+    is_inside = io.is_within(folder, old_path) catch e {
       return report(:cannot_write, "can't create the folder: {e}")
     }
 
     if is_inside {
       return report(
         :cannot_write,
-        "choose a folder outside {source.display()}, which is never altered",
+        "choose a folder outside {old_path.display()}, which is never altered",
       )
     }
   }
@@ -201,14 +204,14 @@ pub fn main() -> u8 {
   for warning in summary.warnings(plan) { io.print_error("relays: warning: {warning}") }
 
   edition = plan.edition()
-  itinerary = earlier.map(found => visits.text(plan, found, first)) catch e {
+  visits_text = old_folder.map(contents => visits.text(plan, contents, first)) catch e {
     return report(
       :invalid_first,
       "visiting {plan.valley.name(e.relay)} first would start a loop, break a working route or cut off a village, so choose another site or leave out --first",
     )
   }
 
-  save(plan, edition, itinerary, folder) catch e {
+  save(plan, edition, visits_text, folder) catch e {
     if e.code == "exists" {
       return report(:cannot_write, "{folder.display()} already exists, so choose a new name")
     }
@@ -219,6 +222,6 @@ pub fn main() -> u8 {
   sites = plan.valley.sites.size.with_noun("site", "sites")
   Console.print("Wrote the settings and repair cards for {sites}, edition {edition}.")
   Console.print(summary.coverage(plan))
-  if itinerary is some(lines) { Console.print(lines.trim_suffix("\n")) }
+  if visits_text is some(lines) { Console.print(lines.trim_suffix("\n")) }
   0
 }

@@ -1,8 +1,8 @@
 // Small meshes and plans for the tests of several modules.
 import random
 import ./changeover { Changeover }
-import ./edition { File }
 import ./mesh { Mesh, Quality }
+import ./old_files { File }
 import ./plan { Plan }
 import ./settings_file
 import ./valley
@@ -73,5 +73,5 @@ pub fn settings_of(plan: Plan) -> List<File> {
 
 // The relays hold the tables of one shorthand's valley, and are to get those of another.
 pub fn changeover_between(before: Str, after: Str) -> Changeover {
-  Changeover(plan_from(after), edition.parse(settings_of(plan_from(before))))
+  Changeover(plan_from(after), old_files.parse_tables(settings_of(plan_from(before))))
 }

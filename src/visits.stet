@@ -1,17 +1,13 @@
 // The order in which volunteers bring the relays to a new edition.
 import ./card
 import ./changeover { Changeover, has_old_table, table_differs }
-import ./edition { Edition }
 import ./mesh { Site }
 import ./mixed { finishing_is_safe, is_finished, is_safe_step, is_safe_visit }
+import ./old_files { OldFolder }
 import ./plan { Plan }
 
 const rename_warning = "Warning: if a working site was only renamed, this order can cut off its villages. Keep its old name."
 const strict_warning = "Warning: the old edition was written with --strict, and this one wasn't."
-
-// What the relays were last set up from. `cards` has the cards that are there, by their sites'
-// names.
-pub data OldFolder { edition: Edition, cards: Map<Text, List<u8>>, is_strict: Bool }
 
 // `together` is the last step, for the relays that are left when no single visit is safe.
 pub data Visits { in_turn: List<Site>, together: List<Site> }
@@ -160,28 +156,28 @@ spec fn may_hide_a_rename(change: Changeover) -> Bool {
     and any site in 0..change.plan.valley.sites.size { not has_old_table(change, site) }
 }
 
-pub fn text(plan: Plan, earlier: OldFolder, first: Site? = none) -> Text {
-  claim if succeeds and may_hide_a_rename(Changeover(plan, earlier.edition)) {
+pub fn text(plan: Plan, old_folder: OldFolder, first: Site? = none) -> Text {
+  claim if succeeds and may_hide_a_rename(Changeover(plan, old_folder.tables)) {
     result.contains(rename_warning)
   }
 
-  claim if succeeds and earlier.is_strict and plan.caution is :one_fault {
+  claim if succeeds and old_folder.is_strict and plan.caution is :one_fault {
     result.ends_with("{strict_warning}\n")
   }
 
-  change = Changeover(plan, earlier.edition)
-  var lines: List<Text> = ["Visits from edition {earlier.edition.label} to {plan.edition()}:"]
+  change = Changeover(plan, old_folder.tables)
+  var lines: List<Text> = ["Visits from edition {old_folder.tables.edition} to {plan.edition()}:"]
   for at, step in steps(change, order(change, first)) { lines.push("{at + 1}. {step}") }
 
   unvisited = change.sites().filter(site => not change.needs_visit(site))
-  reprinted = change.sites().filter(site => needs_new_card(change, earlier, site))
+  reprinted = change.sites().filter(site => needs_new_card(change, old_folder, site))
   lines.push("No visit needed: {listed(unvisited.map(site => plan.valley.sites[site].name))}")
   lines.push("Retired: {listed(change.retired)}")
   lines.push("Cards to reprint: {listed(reprinted.map(site => plan.valley.sites[site].name))}")
-  lines.join("\n") + "\n" + warnings(change, earlier)
+  lines.join("\n") + "\n" + warnings(change, old_folder)
 }
 
-fn warnings(change: Changeover, earlier: OldFolder) -> Text {
+fn warnings(change: Changeover, old_folder: OldFolder) -> Text {
   claim if may_hide_a_rename(change) { result.starts_with(rename_warning) }
 
   var text = ""
@@ -189,7 +185,7 @@ fn warnings(change: Changeover, earlier: OldFolder) -> Text {
     text.add("{rename_warning}\n")
   }
 
-  if earlier.is_strict and change.plan.caution is :one_fault { text.add("{strict_warning}\n") }
+  if old_folder.is_strict and change.plan.caution is :one_fault { text.add("{strict_warning}\n") }
   text
 }
 
@@ -206,9 +202,9 @@ fn marked_name(change: Changeover, site: Site) -> Text {
   change.plan.valley.name(site) + if change.is_new(site) { " (new)" } else { "" }
 }
 
-fn needs_new_card(change: Changeover, earlier: OldFolder, site: Site) -> Bool {
+fn needs_new_card(change: Changeover, old_folder: OldFolder, site: Site) -> Bool {
   if change.needs_visit(site) { return true }
-  old_card = earlier.cards.get(change.plan.valley.name(site)) else return true
+  old_card = old_folder.cards.get(change.plan.valley.name(site)) else return true
   not card.is_current(old_card, change.plan, site)
 }
 

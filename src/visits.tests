@@ -66,7 +66,7 @@ fn folder_of(plan: Plan) -> OldFolder {
   }
 
   OldFolder {
-    edition: edition.parse(settings_of(plan)),
+    tables: old_files.parse_tables(settings_of(plan)),
     cards,
     is_strict: plan.caution is :any_faults,
   }

@@ -7,7 +7,7 @@ import ./helpers {
 }
 
 // A file as it was written before there was a --from.
-fn write_old_settings(relay: Str, label: Str, rows: [Str]) {
+fn write_old_settings(relay: Str, edition: Str, rows: [Str]) {
   write_file(
     "old/settings/{relay}.conf",
     """
@@ -15,7 +15,7 @@ fn write_old_settings(relay: Str, label: Str, rows: [Str]) {
       # Never use it for a fault further on, or traffic may loop. With no safe backup, drop the traffic.
       # Every relay needs the same edition, or traffic may loop.
       relay {relay}
-      edition {label}
+      edition {edition}
 
       {rows.join("\n")}
 

@@ -6,20 +6,20 @@ const square = "gateway a; link a b 90%; link b c 90%; link c d 90%; link d a 80
 fn square_files() -> List<File> { settings_of(plan_from("a b c d: {square}")) }
 
 fn refusal(files: [File]) -> Text {
-  _ = parse(files) catch e { return e.message }
+  _ = parse_tables(files) catch e { return e.message }
   "accepted"
 }
 
 test "every table is read back, in any script and whatever the order of the files" {
   names = "Zed alp डाँडा भञ्\u{200d}ज्याङ སྒང\u{0f0b}ཐོག"
   plan = plan_from("{names}: gateway zed; link zed alp 90%; link alp डाँडा 50%; link zed डाँडा 70%")
-  read_back = parse(settings_of(plan).reversed())
-  expect read_back.label == plan.edition() and read_back.sites == plan.valley.sites
+  old_tables = parse_tables(settings_of(plan).reversed())
+  expect old_tables.edition == plan.edition() and old_tables.sites == plan.valley.sites
   for relay in 0..5 {
-    expect read_back.entry(relay, :site(relay)) is none
+    expect old_tables.entry(relay, :site(relay)) is none
     for destination in plan.destinations_from(relay) {
       table = plan.to(destination)
-      expect read_back.entry(relay, destination)
+      expect old_tables.entry(relay, destination)
         == Entry { hop: table.best.routes[relay].hop, backup: table.backups[relay] }
     }
   }
@@ -47,7 +47,7 @@ test "an early version's files are read, though it numbered a name with a joiner
         """,
     },
   ]
-  expect parse(files).sites.map(site => site.name) == ["ab", joined]
+  expect parse_tables(files).sites.map(site => site.name) == ["ab", joined]
 }
 
 test "a missing file is named" {
@@ -59,13 +59,13 @@ test "a missing file is named" {
 
 test "a file from another edition is refused, even if its table is the same" {
   var files = square_files()
-  files[2].text = files[2].text.replace(parse(files).label, "0badcafe")
+  files[2].text = files[2].text.replace(parse_tables(files).edition, "0badcafe")
   expect refusal(files).ends_with("but c has 0badcafe")
 }
 
-test "a label that isn't the tables' own is refused, even if every file has it" {
-  label = parse(square_files()).label
-  files = square_files().map(file => File { ..file, text: file.text.replace(label, "0badcafe") })
+test "an edition that isn't the tables' own is refused, even if every file has it" {
+  edition = parse_tables(square_files()).edition
+  files = square_files().map(file => File { ..file, text: file.text.replace(edition, "0badcafe") })
   expect refusal(files) == "a table was edited, so they don't add up to 0badcafe"
 }
 

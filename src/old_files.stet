@@ -1,4 +1,5 @@
-// The tables of an earlier run, read back from its settings files.
+// What the files in OLD hold. That's the folder that --from names, which the relays were last set
+// up from.
 import unicode
 import ./mesh { Site }
 import ./paths { Hop }
@@ -9,26 +10,29 @@ import ./valley { SiteDetails }
 
 pub const extension = ".conf"
 
+// `cards` has the cards that are there, by their sites' names.
+pub data OldFolder { tables: OldTables, cards: Map<Text, List<u8>>, is_strict: Bool }
+
 pub data File { name: Text, text: Text }
 
 // The files aren't one whole edition, as it was written.
 pub data NotWhole { message: Text }
 
-// Sites are numbered as they were in that run. `entries_of` has checked that each relay's entries
-// are in the order of `table_destinations`.
-pub type Edition {
-  pub readonly label: Text,
+// Sites are numbered as in the run that wrote them. `entries_of` has checked that each relay's
+// entries are in the order of `table_destinations`.
+pub type OldTables {
+  pub readonly edition: Text,
   pub readonly sites: List<SiteDetails>,
   entries: List<List<Entry>>,
 }
 
-// Returns none for the relay's own site, which has no row.
-pub fn Edition.entry(self, relay: Site, destination: Destination) -> Entry? {
+// Returns none for the relay's own site, which has no entry.
+pub fn OldTables.entry(self, relay: Site, destination: Destination) -> Entry? {
   @entries[relay][try position_in_table(relay, destination)]
 }
 
-// The label is a hash of all the tables, so working it out again shows whether any was edited.
-pub fn parse(files: [File]) -> Edition {
+// The edition is a hash of all the tables, so working it out again shows whether any was edited.
+pub fn parse_tables(files: [File]) -> OldTables {
   all = files.map(file => parse_file(file))
   first = all.first() else fail NotWhole { message: "it has no {extension} files in settings/" }
   if all.first_where(settings => settings.edition != first.edition) is some(other) {
@@ -55,8 +59,8 @@ fn parse_file(file: File) -> Settings {
   settings
 }
 
-// Numbers the sites in this order, and checks that the tables then give their label.
-fn in_order(all: [Settings]) -> Edition {
+// Numbers the sites in this order, and checks that the tables then give their edition.
+fn in_order(all: [Settings]) -> OldTables {
   var numbers = Map<Text, Site>()
   for relay, settings in all {
     if numbers.put(name_key(settings.relay), relay) is not none {
@@ -66,12 +70,12 @@ fn in_order(all: [Settings]) -> Edition {
 
   sites = all.map(settings => SiteDetails { name: settings.relay })
   entries = List.filled_by(all.size, relay => entries_of(all[relay], relay, numbers))
-  label = hash_tables(sites, relay => entries[relay])
-  if label != all[0].edition {
+  edition = hash_tables(sites, relay => entries[relay])
+  if edition != all[0].edition {
     fail NotWhole { message: "a table was edited, so they don't add up to {all[0].edition}" }
   }
 
-  Edition { label, sites, entries }
+  OldTables { edition, sites, entries }
 }
 
 // The hash leaves out the rows' destinations, so they're checked here.
