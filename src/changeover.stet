@@ -24,8 +24,8 @@ pub spec fn has_old_table(change: Changeover, relay: Site) -> Bool {
   relay < change.renumbered.size and change.renumbered[relay] is not none
 }
 
-// The relay's row in OLD for one of the new plan's destinations.
-pub spec fn old_row(change: Changeover, relay: Site, to: Destination) -> Entry? {
+// The relay's entry in OLD for one of the new plan's destinations.
+pub spec fn entry_in_old(change: Changeover, relay: Site, to: Destination) -> Entry? {
   if relay >= change.renumbered.size { return none }
   table = change.renumbered[relay] else return none
   :site(site) = to else return table.to_internet
@@ -36,7 +36,7 @@ pub spec fn old_row(change: Changeover, relay: Site, to: Destination) -> Entry? 
   }
 }
 
-pub spec fn new_row(plan: Plan, relay: Site, to: Destination) -> Entry? {
+pub spec fn entry_in_plan(plan: Plan, relay: Site, to: Destination) -> Entry? {
   if to is :site(site) and site >= plan.to_site.size { return none }
   table = if to is :site(site) { plan.to_site[site] } else { plan.to_internet }
   route = table.best.routes.get(relay) else return none
@@ -46,7 +46,7 @@ pub spec fn new_row(plan: Plan, relay: Site, to: Destination) -> Entry? {
 // The relay's destinations, hops or backups aren't those in OLD.
 pub spec fn table_differs(change: Changeover, relay: Site) -> Bool {
   change.retired.size > 0 or any to: Destination {
-    to != :site(relay) and old_row(change, relay, to) != new_row(change.plan, relay, to)
+    to != :site(relay) and entry_in_old(change, relay, to) != entry_in_plan(change.plan, relay, to)
   }
 }
 
@@ -117,7 +117,7 @@ pub fn Changeover.are_linked(self, relay: Site, other: Site) -> Bool {
 // Returns none if the relay's old table lacks this destination, or it has no old table.
 pub fn Changeover.old_entry(self, relay: Site, destination: Destination) -> Entry? {
   require if destination is :site(site) { site < @site_count() }
-  claim result == old_row(self, relay, destination)
+  claim result == entry_in_old(self, relay, destination)
 
   table = try @renumbered[relay]
   match destination {
@@ -126,7 +126,7 @@ pub fn Changeover.old_entry(self, relay: Site, destination: Destination) -> Entr
   }
 }
 
-// Every old table has a row for a retired site, and no new one does.
+// Every old table has an entry for a retired site, and no new one does.
 pub fn Changeover.needs_visit(self, relay: Site) -> Bool {
   require relay < @site_count()
   claim result == table_differs(self, relay)

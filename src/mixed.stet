@@ -1,6 +1,6 @@
 // Where traffic goes between visits, while the editions are mixed, and whether a visit is safe.
 // `visited` says for each relay whether it has been given its new table.
-import ./changeover { Changeover, has_old_table, new_row, old_row, table_differs }
+import ./changeover { Changeover, entry_in_old, entry_in_plan, has_old_table, table_differs }
 import ./mesh { Site }
 import ./paths { Route, spreads_along_links }
 import ./plan { Destination, Entry }
@@ -26,15 +26,20 @@ spec fn move_of(change: Changeover, visited: [Bool], to: Destination, relay: Sit
   if relay >= change.plan.valley.sites.size or not is_lit(change, visited, relay) { return :drop }
   if to == :site(relay) { return :deliver }
   is_visited = relay < visited.size and visited[relay]
-  held = if is_visited { new_row(change.plan, relay, to) } else { old_row(change, relay, to) }
-  row = held else return :drop
-  if row.hop is :unreachable { return :drop }
-  if row.hop is :arrived and to is :internet and change.plan.valley.gateways.has(relay) {
+  held = if is_visited {
+    entry_in_plan(change.plan, relay, to)
+  } else {
+    entry_in_old(change, relay, to)
+  }
+
+  entry = held else return :drop
+  if entry.hop is :unreachable { return :drop }
+  if entry.hop is :arrived and to is :internet and change.plan.valley.gateways.has(relay) {
     return :deliver
   }
 
-  if row.hop is :via(next) and is_up(change, visited, relay, next) { return :forward(next) }
-  if row.backup is some(next) and is_up(change, visited, relay, next) { return :forward(next) }
+  if entry.hop is :via(next) and is_up(change, visited, relay, next) { return :forward(next) }
+  if entry.backup is some(next) and is_up(change, visited, relay, next) { return :forward(next) }
   :drop
 }
 
@@ -157,7 +162,7 @@ fn trace(change: Changeover, visited: [Bool], to: Destination, start: Site) -> F
 }
 
 // The site's traffic gets to a gateway, and that gateway's replies get back to it.
-fn has_service(change: Changeover, visited: [Bool], site: Site) -> Bool {
+fn site_is_online(change: Changeover, visited: [Bool], site: Site) -> Bool {
   proved require site < change.site_count()
   claim result == is_online(change, visited, site)
 
@@ -224,9 +229,9 @@ fn keeps_routes(
 fn keeps_villages(change: Changeover, before: [Bool], after: [Bool]) -> Bool {
   claim result == harms_no_village(change, before, after)
 
-  is_served = List.filled_by(change.site_count(), site => has_service(change, after, site))
+  is_online_after = List.filled_by(change.site_count(), site => site_is_online(change, after, site))
   change.plan.valley.villages.all(village => {
-    village.sites.any(site => is_served[site])
-      or not village.sites.any(site => has_service(change, before, site))
+    village.sites.any(site => is_online_after[site])
+      or not village.sites.any(site => site_is_online(change, before, site))
   })
 }

@@ -137,12 +137,12 @@ proof fn takes_preferred_hop(change: Changeover, after: [Bool], to: Destination,
     :unreachable => move_of(change, after, to, relay) is :drop
   }
 
-  // A new site has no row for the internet, so it has been visited.
+  // A new site has no old entry for the internet, so it has been visited.
   prove every site: Site {
     if site < after.size { is_lit(change, after, site) }
   } by {
     if site < after.size and not after[site] {
-      prove old_row(change, site, :internet) == new_row(change.plan, site, :internet)
+      prove entry_in_old(change, site, :internet) == entry_in_plan(change.plan, site, :internet)
     }
   }
 }
