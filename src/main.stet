@@ -11,6 +11,7 @@ import ./settings_file
 import ./summary
 import ./valley { Invalid }
 import ./visits
+import ./visits_file
 
 // Writes a forwarding table and a repair card for each of a valley's radio relays.
 data Options {
@@ -204,7 +205,7 @@ pub fn main() -> u8 {
   for warning in summary.warnings(plan) { io.print_error("relays: warning: {warning}") }
 
   edition = plan.edition()
-  visits_text = old_folder.map(contents => visits.text(plan, contents, first)) catch e {
+  visits_text = old_folder.map(contents => visits_file.text(plan, contents, first)) catch e {
     return report(
       :invalid_first,
       "visiting {plan.valley.name(e.relay)} first would start a loop, break a working route or cut off a village, so choose another site or leave out --first",
