@@ -223,6 +223,6 @@ pub fn main() -> u8 {
   sites = plan.valley.sites.size.with_noun("site", "sites")
   Console.print("Wrote the settings and repair cards for {sites}, edition {edition}.")
   Console.print(summary.coverage(plan))
-  if visits_text is some(lines) { Console.print(lines.trim_suffix("\n")) }
+  if visits_text is some(lines) { Stdout.write(lines) }
   0
 }

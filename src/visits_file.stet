@@ -33,19 +33,28 @@ pub fn text(plan: Plan, old_folder: OldFolder, first: Site? = none) -> Text {
   lines.push("No visit needed: {listed(unvisited.map(site => plan.valley.sites[site].name))}")
   lines.push("Retired: {listed(change.retired)}")
   lines.push("Cards to reprint: {listed(reprinted.map(site => plan.valley.sites[site].name))}")
-  lines.join("\n") + "\n" + warnings(change, old_folder)
+  as_text(lines + warnings(change, old_folder))
 }
 
-fn warnings(change: Changeover, old_folder: OldFolder) -> Text {
-  claim if may_hide_a_rename(change) { result.starts_with(rename_warning) }
+fn as_text(lines: [Text]) -> Text {
+  claim every line in lines { result.contains(line) }
+  claim if lines.last() is some(line) { result.ends_with("{line}\n") }
 
   var text = ""
+  for line in lines { text.add("{line}\n") }
+  text
+}
+
+fn warnings(change: Changeover, old_folder: OldFolder) -> List<Text> {
+  claim if may_hide_a_rename(change) { result.first() == rename_warning }
+
+  var warnings = List<Text>()
   if not change.retired.is_empty() and change.sites().any(site => change.is_new(site)) {
-    text.add("{rename_warning}\n")
+    warnings.push(rename_warning)
   }
 
-  if old_folder.is_strict and change.plan.caution is :one_fault { text.add("{strict_warning}\n") }
-  text
+  if old_folder.is_strict and change.plan.caution is :one_fault { warnings.push(strict_warning) }
+  warnings
 }
 
 fn steps(change: Changeover, order: Visits) -> List<Text> {
