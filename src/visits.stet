@@ -17,6 +17,11 @@ spec fn visited_after(change: Changeover, relays: [Site]) -> [Bool] {
   range_list(0, change.plan.valley.sites.size).map(site => relays.any(relay => relay == site))
 }
 
+// A relay whose table has changed needs one visit, and no other needs any.
+spec fn visits_needed(change: Changeover, site: Site) -> Int {
+  if site < change.plan.valley.sites.size and table_differs(change, site) { 1 } else { 0 }
+}
+
 // The relay needs a visit that it hasn't had, and it would be safe to make that one next.
 spec fn could_be_next(change: Changeover, visited: [Bool], relay: Site) -> Bool {
   relay < visited.size
@@ -90,11 +95,11 @@ pub fn order(change: Changeover, first: Site? = none) -> Visits {
     is_finished(change, visited_after(change, result.in_turn + result.together))
   }
 
-  // A relay whose table has changed gets one visit, and no other gets any.
+  // Each relay gets just the visits that it needs.
   claim if succeeds {
     every site: Site {
       result.in_turn.count(relay => relay == site) + result.together.count(relay => relay == site)
-        == if site < change.plan.valley.sites.size and table_differs(change, site) { 1 } else { 0 }
+        == visits_needed(change, site)
     }
   }
 
@@ -102,8 +107,7 @@ pub fn order(change: Changeover, first: Site? = none) -> Visits {
   var visited = List.filled(change.site_count(), false), in_turn = List<Site>()
   prove visited == visited_after(change, [])
   prove every site: Site {
-    waiting.count(relay => relay == site)
-      == if site < change.plan.valley.sites.size and table_differs(change, site) { 1 } else { 0 }
+    waiting.count(relay => relay == site) == visits_needed(change, site)
   }
 
   if first is some(chosen) and waiting.find(chosen) is some(at) {
@@ -125,7 +129,7 @@ pub fn order(change: Changeover, first: Site? = none) -> Visits {
 
     invariant every site: Site {
       in_turn.count(relay => relay == site) + waiting.count(relay => relay == site)
-        == if site < change.plan.valley.sites.size and table_differs(change, site) { 1 } else { 0 }
+        == visits_needed(change, site)
     }
 
     invariant if first is some(chosen) and table_differs(change, chosen) {
