@@ -1,6 +1,7 @@
 // A site's repair card, as plain text that fits the width of a printed page.
 import unicode
 import unicode/wrapping
+import ./layout { settings_extension, settings_name }
 import ./mesh { Site }
 import ./outage { Cause, loses_service }
 import ./plan { Plan }
@@ -21,7 +22,7 @@ pub fn text(plan: Plan, edition: Str, site: Site) -> Text {
   var card = """
     {rule}
     REPAIR CARD: {details.name}{role}
-    Settings: {details.name}.conf, edition {edition}
+    Settings: {settings_name(details.name)}, edition {edition}
     {rule}
 
     """
@@ -34,7 +35,7 @@ pub fn text(plan: Plan, edition: Str, site: Site) -> Text {
 
 // An old card says all that this site's card does, apart from the edition in its heading.
 pub fn is_current(old_card: [u8], plan: Plan, site: Site) -> Bool {
-  (_, some(rest)) = old_card.cut_bytes(".conf, edition ") else return false
+  (_, some(rest)) = old_card.cut_bytes("{settings_extension}, edition ") else return false
   edition = rest.cut('\n').0.utf8() else return false
   edition.bytes.all(byte => byte.is_letter() or byte.is_digit())
     and old_card == text(plan, edition, site).bytes

@@ -4,6 +4,7 @@ import file_trees
 import io
 import system
 import ./card
+import ./layout
 import ./mesh { Site }
 import ./old_files { File, NotWhole, OldFolder }
 import ./plan { Plan }
@@ -33,9 +34,6 @@ table Exit       | code: u8 {
   invalid_first  | 2
   cannot_write   | 3
 }
-
-// A folder has this file if it was written with --strict.
-const strict_file = "strict.txt"
 
 // Files are only written as one whole folder, which is synced and never replaces another's files.
 claim never uses files except [
@@ -85,11 +83,11 @@ fn save(plan: Plan, edition: Str, visits_text: Text?, folder: Path) {
 
   // A strict folder says so, for the next run to read, and no other does.
   claim if succeeds and plan.caution is :any_faults {
-    file_trees.TreeWriter.add_file(name: strict_file) returned _
+    file_trees.TreeWriter.add_file(name: layout.strict_name) returned _
   }
 
   claim if plan.caution is :one_fault {
-    file_trees.TreeWriter.add_file(name: strict_file) never called
+    file_trees.TreeWriter.add_file(name: layout.strict_name) never called
   }
 
   options = system.TreeOptions {
@@ -101,15 +99,18 @@ fn save(plan: Plan, edition: Str, visits_text: Text?, folder: Path) {
   file_trees.save_tree_with(folder, options, (edit tree) => {
     for relay, site in plan.valley.sites {
       tree.add_file(
-        "settings/{site.name}.conf",
+        layout.settings_place(site.name),
         fill: add => add(settings_file.text(plan, edition, relay)),
       )
-      tree.add_file("cards/{site.name}.txt", fill: add => add(card.text(plan, edition, relay)))
+      tree.add_file(layout.card_place(site.name), fill: add => add(card.text(plan, edition, relay)))
     }
 
-    if visits_text is some(text) { tree.add_file("visits.txt", fill: add => add(text)) }
+    if visits_text is some(text) { tree.add_file(layout.visits_name, fill: add => add(text)) }
     if plan.caution is :any_faults {
-      tree.add_file(strict_file, fill: add => add("This edition was written with --strict.\n"))
+      tree.add_file(
+        layout.strict_name,
+        fill: add => add("This edition was written with --strict.\n"),
+      )
     }
   })
 }
@@ -118,18 +119,21 @@ fn read_old(folder: Path) -> OldFolder {
   top_names = io.list_names(folder)
 
   // A folder that can be read but has no settings is just not a whole edition.
-  names = if top_names.has("settings") { io.list_names("{folder}/settings") } else { [] }
+  names = if top_names.has(layout.settings_folder) {
+    io.list_names(layout.settings_in(folder))
+  } else {
+    []
+  }
 
-  // Hidden files, such as a Mac's ._clinic.conf, are no relay's. Bytes that aren't UTF-8 do no harm
-  // in a comment, and make any other line malformed.
+  // Bytes that aren't UTF-8 do no harm in a comment, and make any other line malformed.
   files = names
-    .filter(name => name.ends_with(old_files.extension) and not name.starts_with("."))
-    .map(name => File { name, text: io.read("{folder}/settings/{name}").utf8_lossy() })
+    .filter(name => layout.is_settings_name(name))
+    .map(name => File { name, text: io.read("{layout.settings_in(folder)}/{name}").utf8_lossy() })
 
   var old_folder = OldFolder {
     tables: old_files.parse_tables(files),
     cards: Map(),
-    is_strict: top_names.has(strict_file),
+    is_strict: top_names.has(layout.strict_name),
   }
 
   for site in old_folder.tables.sites {
@@ -140,7 +144,7 @@ fn read_old(folder: Path) -> OldFolder {
 }
 
 fn read_card(folder: Path, site: Str) -> List<u8>? {
-  io.read("{folder}/cards/{site}.txt") catch io.Error { reason: :missing, .. } { none }
+  io.read(layout.card_in(folder, site)) catch io.Error { reason: :missing, .. } { none }
 }
 
 fn report(exit: Exit, message: Str) -> u8 {

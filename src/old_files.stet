@@ -1,14 +1,13 @@
 // What the files in OLD hold. That's the folder that --from names, which the relays were last set
 // up from.
 import unicode
+import ./layout { settings_extension, settings_folder, settings_name }
 import ./mesh { Site }
 import ./paths { Hop }
 import ./plan { Destination, Entry, hash_tables, position_in_table, table_destinations }
 import ./settings_file { Row, Settings }
 import ./spelling { name_key }
 import ./valley { SiteDetails }
-
-pub const extension = ".conf"
 
 // `cards` has the cards that are there, by their sites' names.
 pub data OldFolder { tables: OldTables, cards: Map<Text, List<u8>>, is_strict: Bool }
@@ -34,7 +33,8 @@ pub fn OldTables.entry(self, relay: Site, destination: Destination) -> Entry? {
 // The edition is a hash of all the tables, so working it out again shows whether any was edited.
 pub fn parse_tables(files: [File]) -> OldTables {
   all = files.map(file => parse_file(file))
-  first = all.first() else fail NotWhole { message: "it has no {extension} files in settings/" }
+  first = all.first()
+    else fail NotWhole { message: "it has no {settings_extension} files in {settings_folder}/" }
   if all.first_where(settings => settings.edition != first.edition) is some(other) {
     fail NotWhole {
       message: "{first.relay} has edition {first.edition}, but {other.relay} has {other.edition}",
@@ -52,7 +52,7 @@ fn parse_file(file: File) -> Settings {
     fail NotWhole { message: "{file.name}: {e.message}" }
   }
 
-  if name_key(file.name.trim_suffix(extension)) != name_key(settings.relay) {
+  if name_key(file.name.trim_suffix(settings_extension)) != name_key(settings.relay) {
     fail NotWhole { message: "{file.name} has the settings of {settings.relay}" }
   }
 
@@ -106,5 +106,5 @@ fn destination_named(name: Str, numbers: Map<Text, Site>) -> Destination {
 
 fn site_named(name: Str, numbers: Map<Text, Site>) -> Site {
   numbers.get(name_key(name))
-    else fail NotWhole { message: "a table names {name}, but {name}{extension} is missing" }
+    else fail NotWhole { message: "a table names {name}, but {settings_name(name)} is missing" }
 }
