@@ -8,9 +8,10 @@ import ./layout
 import ./mesh { Site }
 import ./old_files { File, NotWhole, OldFolder }
 import ./plan { Plan }
+import ./refusal { Refusal }
 import ./settings_file
 import ./summary
-import ./valley { Invalid }
+import ./valley { Valley }
 import ./visits
 import ./visits_file
 
@@ -25,14 +26,6 @@ data Options {
 
 Options is cli.Cli {
   valley as "VALLEY", folder as "FOLDER", old_folder as "--from OLD", first as "--first SITE"
-}
-
-table Exit       | code: u8 {
-  invalid_valley | 1
-  invalid_old    | 1
-  cannot_read    | 2
-  invalid_first  | 2
-  cannot_write   | 3
 }
 
 // Files are only written as one whole folder, which is synced and never replaces another's files.
@@ -67,6 +60,119 @@ claim before Plan.new(_, caution) {
 claim before visits.order(_, chosen) {
   any cli.read<Options>(_, _, _, _, _) returned options {
     (chosen is none) == (options.first is none)
+  }
+}
+
+pub fn main() -> u8 {
+  options = read_options() catch e { return cli.report(e) }
+  run(options) catch e { return report(e) }
+  0
+}
+
+// Each step that can refuse the run fails with a Refusal, and nothing is written until `save`.
+fn run(options: Options) {
+  file = options.valley.path()
+  folder = options.folder.path()
+
+  described = read_valley(file)
+  first = options.first.map(name => find_first(described, name, file))
+  var old_folder: OldFolder? = none
+  if options.old_folder?.path() is some(old_path) {
+    old_folder = read_old(old_path)
+    refuse_if_inside(folder, old_path)
+  }
+
+  plan = Plan(described, if options.strict { :any_faults } else { :one_fault })
+  for warning in summary.warnings(plan) { io.print_error("relays: warning: {warning}") }
+  edition = plan.edition()
+  visits_text = old_folder.map(contents => plan_visits(plan, contents, first))
+
+  save(plan, edition, visits_text, folder)
+  Console.print(summary.heading(plan, edition))
+  Console.print(summary.coverage(plan))
+  if visits_text is some(text) { Stdout.write(text) }
+}
+
+fn report(refused: Refusal) -> u8 {
+  code = refused.exit_code()
+  for message in refused.messages() {
+    _ = io.report(code, "relays: {system.unquoted_line(message)}")
+  }
+
+  code
+}
+
+fn read_options() -> Options {
+  options = cli.read<Options>("relays", reject_repeats: true)
+  if repeats_strict() { fail cli.invalid("relays", "--strict was given twice") }
+  options
+}
+
+// `reject_repeats` only covers the options that take a value. Any argument after -- is an operand.
+fn repeats_strict() -> Bool {
+  arguments = Env.args()
+  end = arguments.find_where(argument => argument == "--") else arguments.size
+  arguments[..end].count(argument => argument == "--strict") > 1
+}
+
+fn read_valley(file: Path) -> Valley {
+  text = io.read_text(file) catch e { fail Refusal.cannot_read(e) }
+  valley.parse(text) catch e { fail Refusal.invalid_valley(file.display(), e.mistakes) }
+}
+
+fn find_first(described: Valley, name: Str, file: Path) -> Site {
+  described.site_named(name) else fail Refusal.unknown_first(file.display(), name)
+}
+
+fn read_old(folder: Path) -> OldFolder {
+  read_old_files(folder) catch e {
+    match e {
+      io.Error(failure) => fail Refusal.cannot_read(failure)
+      NotWhole(problem) => fail Refusal.old_is_not_whole(folder.display(), problem.message)
+    }
+  }
+}
+
+fn read_old_files(folder: Path) -> OldFolder {
+  top_names = io.list_names(folder)
+
+  // A folder that can be read but has no settings is just not a whole edition.
+  names = if top_names.has(layout.settings_folder) {
+    io.list_names(layout.settings_in(folder))
+  } else {
+    []
+  }
+
+  // Bytes that aren't UTF-8 do no harm in a comment, and make any other line malformed.
+  files = names
+    .filter(name => layout.is_settings_name(name))
+    .map(name => File { name, text: io.read("{layout.settings_in(folder)}/{name}").utf8_lossy() })
+
+  var old_folder = OldFolder {
+    tables: old_files.parse_tables(files),
+    cards: Map(),
+    is_strict: top_names.has(layout.strict_name),
+  }
+
+  for site in old_folder.tables.sites {
+    if read_card(folder, site.name) is some(contents) { old_folder.cards[site.name] = contents }
+  }
+
+  old_folder
+}
+
+fn read_card(folder: Path, site: Str) -> List<u8>? {
+  io.read(layout.card_in(folder, site)) catch io.Error { reason: :missing, .. } { none }
+}
+
+fn refuse_if_inside(folder: Path, old_path: Path) {
+  is_inside = io.is_within(folder, old_path) catch e { fail Refusal.cannot_create("{e}") }
+  if is_inside { fail Refusal.inside_old(old_path.display()) }
+}
+
+fn plan_visits(plan: Plan, old_folder: OldFolder, first: Site?) -> Text {
+  visits_file.text(plan, old_folder, first) catch e {
+    fail Refusal.unsafe_first(plan.valley.name(e.relay))
   }
 }
 
@@ -112,121 +218,8 @@ fn save(plan: Plan, edition: Str, visits_text: Text?, folder: Path) {
         fill: add => add("This edition was written with --strict.\n"),
       )
     }
-  })
-}
-
-fn read_old(folder: Path) -> OldFolder {
-  top_names = io.list_names(folder)
-
-  // A folder that can be read but has no settings is just not a whole edition.
-  names = if top_names.has(layout.settings_folder) {
-    io.list_names(layout.settings_in(folder))
-  } else {
-    []
+  }) catch e {
+    if e.code == "exists" { fail Refusal.already_exists(folder.display()) }
+    fail Refusal.cannot_create(e.operator_message())
   }
-
-  // Bytes that aren't UTF-8 do no harm in a comment, and make any other line malformed.
-  files = names
-    .filter(name => layout.is_settings_name(name))
-    .map(name => File { name, text: io.read("{layout.settings_in(folder)}/{name}").utf8_lossy() })
-
-  var old_folder = OldFolder {
-    tables: old_files.parse_tables(files),
-    cards: Map(),
-    is_strict: top_names.has(layout.strict_name),
-  }
-
-  for site in old_folder.tables.sites {
-    if read_card(folder, site.name) is some(contents) { old_folder.cards[site.name] = contents }
-  }
-
-  old_folder
-}
-
-fn read_card(folder: Path, site: Str) -> List<u8>? {
-  io.read(layout.card_in(folder, site)) catch io.Error { reason: :missing, .. } { none }
-}
-
-fn report(exit: Exit, message: Str) -> u8 {
-  io.report(exit.code, "relays: {system.unquoted_line(message)}")
-}
-
-fn report_mistakes(file: Str, invalid: Invalid) -> u8 {
-  for mistake in invalid.mistakes {
-    place = if mistake.line is some(line) { "{file}:{line}" } else { "{file}" }
-    _ = report(:invalid_valley, "{place}: {mistake.message}")
-  }
-
-  Exit.invalid_valley.code
-}
-
-// `reject_repeats` only covers the options that take a value. Any argument after -- is an operand.
-fn repeats_strict() -> Bool {
-  arguments = Env.args()
-  end = arguments.find_where(argument => argument == "--") else arguments.size
-  arguments[..end].count(argument => argument == "--strict") > 1
-}
-
-pub fn main() -> u8 {
-  options = cli.read<Options>("relays", reject_repeats: true) catch e { return cli.report(e) }
-  if repeats_strict() {
-    return cli.report(cli.invalid("relays", "--strict was given twice"))
-  }
-
-  file = options.valley.path()
-  text = io.read_text(file) catch e { return report(:cannot_read, "{e}") }
-  described = valley.parse(text) catch e { return report_mistakes(file.display(), e) }
-  var first: Site? = none
-  if options.first is some(name) {
-    first = described.site_named(name)
-      else return report(:invalid_first, "--first: {file.display()} has no site named \"{name}\"")
-  }
-
-  folder = options.folder.path()
-  var old_folder: OldFolder? = none
-  if options.old_folder?.path() is some(old_path) {
-    old_folder = read_old(old_path) catch e {
-      return match e {
-        io.Error(reason) => report(:cannot_read, "{reason}")
-        NotWhole(problem) =>
-          report(:invalid_old, "{old_path.display()} isn't one whole edition: {problem.message}")
-      }
-    }
-
-    is_inside = io.is_within(folder, old_path) catch e {
-      return report(:cannot_write, "can't create the folder: {e}")
-    }
-
-    if is_inside {
-      return report(
-        :cannot_write,
-        "choose a folder outside {old_path.display()}, which is never altered",
-      )
-    }
-  }
-
-  plan = Plan(described, if options.strict { :any_faults } else { :one_fault })
-  for warning in summary.warnings(plan) { io.print_error("relays: warning: {warning}") }
-
-  edition = plan.edition()
-  visits_text = old_folder.map(contents => visits_file.text(plan, contents, first)) catch e {
-    return report(
-      :invalid_first,
-      "visiting {plan.valley.name(e.relay)} first would start a loop, break a working route or cut off a village, so choose another site or leave out --first",
-    )
-  }
-
-  save(plan, edition, visits_text, folder) catch e {
-    if e.code == "exists" {
-      return report(:cannot_write, "{folder.display()} already exists, so choose a new name")
-    }
-
-    return report(:cannot_write, "can't create the folder: {e.operator_message()}")
-  }
-
-  sites = plan.valley.sites.size.with_noun("site", "sites")
-  Console.print("Wrote the settings and repair cards for {sites}, edition {edition}.")
-  Console.print(summary.coverage(plan))
-  if visits_text is some(lines) { Stdout.write(lines) }
-  0
 }

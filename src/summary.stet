@@ -2,6 +2,11 @@
 import ./outage
 import ./plan { Plan }
 
+pub fn heading(plan: Plan, edition: Str) -> Text {
+  sites = plan.valley.sites.size.with_noun("site", "sites")
+  "Wrote the settings and repair cards for {sites}, edition {edition}."
+}
+
 // Counts the lines of all the relays' tables.
 pub fn coverage(plan: Plan) -> Text {
   var protected = 0, exposed = 0, unreachable = 0
