@@ -85,7 +85,7 @@ fn run(options: Options) {
   plan = Plan(described, if options.strict { :any_faults } else { :one_fault })
   for warning in summary.warnings(plan) { io.print_error("relays: warning: {warning}") }
   edition = plan.edition()
-  visits_text = old_folder.map(contents => plan_visits(plan, contents, first))
+  visits_text = plan_visits(plan, old_folder, first)
 
   save(plan, edition, visits_text, folder)
   Console.print(summary.heading(plan, edition))
@@ -170,8 +170,9 @@ fn refuse_if_inside(folder: Path, old_path: Path) {
   if is_inside { fail Refusal.inside_old(old_path.display()) }
 }
 
-fn plan_visits(plan: Plan, old_folder: OldFolder, first: Site?) -> Text {
-  visits_file.text(plan, old_folder, first) catch e {
+// Returns none if there's no OLD.
+fn plan_visits(plan: Plan, old_folder: OldFolder?, first: Site?) -> Text? {
+  visits_file.text(plan, try old_folder, first) catch e {
     fail Refusal.unsafe_first(plan.valley.name(e.relay))
   }
 }
