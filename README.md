@@ -1,16 +1,28 @@
 # Village Relay Settings
 
-`relays` reads one file that describes a valley's radio network. For each site it writes:
+`relays` is a command for the volunteers who look after a Himalayan valley's radio network. The relays
+pass internet traffic from one to the next to reach the villages. A relay with the wrong settings can send
+traffic round in a loop, and mending it may mean half a day's walk, so the settings have to be right
+before anyone sets out.
 
-- **settings/SITE.conf**, with the preferred neighbor and a backup for every destination
-- **cards/SITE.txt**, a repair card to print, which says which villages lose service if the site goes dark
+You describe the valley's sites, links, gateways and villages in one file. The command then writes a
+folder with two files for each site:
+
+- **settings/SITE.conf** is the relay's forwarding table. For every destination, it gives the preferred
+  neighbor, and a backup if there's a safe one.
+- **cards/SITE.txt** is a repair card to print. It says which villages lose service if the site goes dark.
+
+When the valley changes, the command also works out which relays to visit, and a safe order for the visits.
 
 ## Build and run
+
+You need the Stet toolchain. Run the commands on this page in order, from the top of the project. These
+two build the program, and write the files for [an example valley](examples/valley.txt):
 
     stet build -o tmp/relays
     tmp/relays examples/valley.txt tmp/january
 
-This prints:
+The second one prints:
 
     Wrote the settings and repair cards for 7 sites, edition 985872e5.
     Routes: 24 with a backup, 25 with no safe backup, 0 unreachable.
@@ -21,11 +33,17 @@ tables have about one chance in four billion of sharing one. **Tables from diffe
 together,** so [plan the visits](#plan-the-visits-after-a-change) when you change edition, and keep the
 folder for next time.
 
-The exit code is 1 for mistakes in the valley's file, which are listed with their lines, or an OLD that
-isn't one whole edition. It's 2 for a wrong command line, such as one that gives an option twice, a
-`--first` that's refused or a file that can't be read, and 3 if the folder can't be written.
+| Exit code | Meaning |
+|-|-|
+| 0 | The folder was written, though there may be warnings. |
+| 1 | The valley's file has mistakes, which are listed with their lines, or the folder that `--from` names isn't one whole edition. |
+| 2 | The command line is wrong, as when an option is given twice. Or `--first` is refused, or a file can't be read. |
+| 3 | The folder can't be written. |
+| 101 | The program crashed or its output was lost. **If the summary can't be printed, the folder is still saved.** |
 
 ## Describe a valley
+
+A valley's file has one fact on each line:
 
     # Lines can come in any order.
     site bazaar
@@ -60,8 +78,8 @@ These lines are from settings/clinic.conf:
     to school    via school  NO SAFE BACKUP
 
 A gateway reaches the internet `by uplink`, and a destination that no links lead to is `UNREACHABLE`.
-The preferred path is the one that needs the fewest transmissions, so a 50% link counts as two perfect
-ones.
+The preferred path is the one that needs the fewest transmissions. A link costs 100,000 divided by its
+quality, rounded to the nearest whole number, so a 50% link counts as two perfect ones.
 
 **A relay must use a backup only while it can't reach the preferred neighbor itself,** or for a gateway,
 while its own uplink is down. Relays that switch because of a fault further along can loop.
@@ -74,7 +92,8 @@ one dark site may cut off more villages. A folder that's written with `--strict`
 **strict.txt**, which says so.
 
 A backup always covers the loss of the link, but its path may still need the preferred neighbor. So go by
-that neighbor's card to see who loses service when it's dark.
+that neighbor's card to see who loses service when it's dark. A backup isn't always the cheapest safe one,
+since relays choose in turn and favor those that get round a dark site.
 
 This is from cards/ridge.txt:
 
@@ -88,9 +107,11 @@ back. So a village can be on a card even though radio links still lead to it.
 ## Plan the visits after a change
 
 Give `--from OLD`, where OLD is the folder that the relays were last set up from. Say that clinic gets
-an uplink, so changed.txt is the example with the line `gateway clinic` added:
+an uplink, so you add a line to the valley's file:
 
-    tmp/relays --from tmp/january changed.txt tmp/february
+    cp examples/valley.txt tmp/changed.txt
+    echo 'gateway clinic' >> tmp/changed.txt
+    tmp/relays --from tmp/january tmp/changed.txt tmp/february
 
 The new folder has the same settings and cards as usual, and also **visits.txt**, which is printed too:
 
@@ -104,15 +125,20 @@ The new folder has the same settings and cards as usual, and also **visits.txt**
     Retired: none
     Cards to reprint: bazaar, clinic, dam, pass, ridge, school
 
-A relay is visited if its destinations, hops or backups have changed. **One that needs no visit keeps its
-old edition's label,** though its table is the new edition's too. So labels on relays and cards may
+A relay is visited if its destinations, hops or backups have changed. **One that needs no visit still
+shows its old edition,** though its table is the new edition's too. So the editions on relays and cards may
 differ, and the next run's OLD is still the newest folder, once all its visits are made. A site that OLD
 lacks is marked `(new)`, and one that only OLD has is retired. A card is reprinted if its site is visited,
 or if OLD's card is missing or differs in more than its edition.
 
 **Make the visits in the listed order.** Each is the first by name that breaks no working route, starts
 no loop and cuts off no village. If no single visit is safe, the last step lists all the remaining relays
-after `At the same time:`. Traffic may loop or be lost until all of those are done.
+after `At the same time:`. Traffic may loop or be lost until all of those are done. Another order of the
+earlier steps might have avoided that, but the command doesn't look for one.
+
+**A second change can't be planned until the first one's visits are done.** The command takes every relay
+to hold its table from OLD. Before then, a relay that hasn't been visited can be listed under
+`No visit needed`.
 
 **The order assumes no further fault during the visits.** It also takes the valley to be as its file
 describes from the start: any other site, link or uplink is already down, and a new site is dark until
@@ -165,99 +191,80 @@ The visits would usually go clinic, pass, ridge, dam, school, bazaar. Now they a
 The later steps are chosen as usual, starting from how that visit leaves the valley, so their order may
 change too. Nothing else does. If SITE needs no visit, the option has no effect.
 
+**`--first` can lead to an `At the same time:` step that the usual order avoids,** and there's no warning.
+If you get such a step, try again without the option.
+
 **A visit that isn't safe to make first is refused,** and nothing is written. Here `--first dam` is
 refused, since dam's new table sends traffic to ridge, whose old one sends it back. Choose another site,
 or leave the option out. A site that the valley's file lacks, such as a retired one, is refused too.
 
-## What's proved, and what's tested
-
-The proofs cover every valley, from the point where its file has been read. They're about runs that
-finish, and don't show that a run can't crash. They assume that relays use their backups only as
-described above and, except for the visits, that every relay's table is the one in the same edition.
-
-**The tables**
-
-- Each table is the one for its own destination, and is strict exactly when `--strict` is given.
-- Following the preferred hops reaches the destination, and never visits a relay twice.
-- A destination is unreachable only if no chain of links leads to it, and no chain is cheaper than the
-  preferred path. A link's cost is 100,000 divided by its quality, rounded.
-- A backup is a linked neighbor other than the preferred one, and its best path avoids the relay that
-  uses it.
-- With any one site, link or uplink down, traffic never visits a relay twice, and never enters the dark
-  site or crosses the lost link. With `--strict`, it never visits a relay twice however many are down.
-- A relay that has a route goes without a backup only if each other neighbor's best path leads back
-  through it, or that neighbor would make a loop under some single fault, given the other relays'
-  backups. With `--strict`, a neighbor is also ruled out if it isn't nearer to the destination.
-- Going by the backup costs no more than going by any neighbor whose best path avoids both the relay and
-  its preferred neighbor. With `--strict`, only nearer neighbors count.
-
-A backup isn't always the cheapest safe one, since relays choose in turn and favor those that get round a
-dark site. That choosing, and how ties are broken, are only tested, against plain models. So is that a
-backup gets traffic through when the link is lost.
-
-**The settings**
-
-- A relay's settings have one row for the internet and one for each other site. Each row names its
-  table's hop and backup, and says `NO SAFE BACKUP` exactly when the table has none.
-
-Lining the rows up in columns is left to a library, and is only tested.
-
-**The cards**
-
-- The list that's made for a card has exactly the villages that have service with everything working,
-  but not while its site is dark, going by where the tables take traffic and replies.
-- A village only counts as having service if a chain of working links joins one of its sites to a
-  gateway. With everything working, any such chain is enough.
-
-Laying that list out on the page and the card's other sections are only tested. So is the reason beside
-each village, such as "replies to it stop at dam", though the search for that relay is proved.
-
-**The visits**
-
-These start from OLD's tables once they've been read and their sites matched with the valley's. They
-assume that every relay holds its table from OLD until its visit, that the valley is already as its file
-describes, and that nothing else fails during the visits.
-
-- No step stops a route from delivering, makes one loop that didn't, or takes a village's service away.
-  That includes the visit that `--first` asks for. For `At the same time:`, it holds only once all of
-  those relays are done.
-- If the site that `--first` names needs a visit, that visit is step 1, unless it would break the rule
-  above. Then, and only then, it's refused as unsafe. Without `--first`, no visit is moved up.
-- Every other single visit is the first safe one by name. Relays only go together if none of them can
-  safely go next, though another order of the earlier steps might have avoided that.
-- With or without `--first`, a relay gets exactly one visit if its destinations, hops or backups have
-  changed, and otherwise none. So after the last step, every relay holds its new table.
-- The text of the visits has the warning about renaming whenever a site is retired and another is new. It
-  ends with the one about `--strict` whenever OLD was found to be strict and the new tables aren't.
-
-Reading OLD, checking that it's one whole edition, matching and sorting names, finding the new and retired
-sites, and writing out the steps and the three lists under them are only tested. So are finding the site
-that `--first` names, that a refusal writes nothing, and that the option leaves the settings, the cards
-and the lists as they are. It's also only tested that OLD's strict.txt is found, that neither warning
-appears at other times, and that the same text is printed and saved. test/follow_the_visits.py compares
-visits.txt with a slow model on 450 generated changes, with and without `--first`.
-
-**The folder**
-
-- Files are only written by one call that saves a whole folder, and that call is told to sync it and not
-  to replace one that has files. All the settings and cards are made from the same tables, and are
-  given their edition.
-- With `--from`, that call is only made after a check has found the new folder to be outside OLD.
-- A folder that's saved is given a strict.txt exactly when `--strict` is given. Its one line is only tested.
-
-That the folder is then whole or absent is tested by simulated kills, power cuts and disk failures. That
-every site gets both files, each with its own text, is only tested. So is the edition: the tests make
-every change to one hop or backup in a small valley, and compare 1,458 plans for valleys of four sites.
-
-**The rest**
-
-Reading the valley's file is only tested, except that every link, gateway and village is proved to
-refer to a site that exists. Refusing a repeated option, the summary and the warnings about the valley
-are only tested. test/follow_the_files.py, which shares no code with the program, forwards packets
-through the written settings of generated valleys, and checks the routes, the cards and the summary
-against what happens. Indexes and the sums of costs are checked at run time.
+## How long it takes
 
 A valley of 200 sites takes a second or less, or 3 to 6 seconds if every site links to every other.
 `--from` added under half a second to each one that we tried, even with every relay to visit. One of 1,000
 sites with a few links each takes up to about 20 seconds, depending on its shape and the computer, and
 minutes if every site links to every other.
+
+## Run the proofs and the tests
+
+A change has to pass both of these. The second needs Python 3, and takes about a minute.
+
+    stet prove --thorough
+    stet test --thorough --scripts
+
+To find your way in the code, start at `run` in src/main.stet, which has the steps of a run. A module's
+tests are beside it, those in src/runs/ run the whole command on a simulated machine, and the scripts in
+test/ try the built program. [NOTES.md](NOTES.md) has the rules that must always hold, and the finer ones
+that this page leaves out.
+
+## What's proved
+
+The proofs cover every valley, once its file has been read. They assume that relays use their backups only
+as described above and, except during the visits, all hold one edition's tables. They don't show that a run
+finishes or can't crash. Indexes and the sums of costs are checked at run time.
+
+- **The preferred hops** reach the destination without visiting a relay twice, and no path is cheaper. A
+  destination is unreachable only if no chain of links leads to it.
+- **A backup** is another linked neighbor, whose best path avoids the relay that uses it. With any one site,
+  link or uplink down, traffic never loops, enters the dark site or crosses the lost link. With `--strict`,
+  it never loops however many are down.
+- **No safe backup is overlooked,** given the other relays' backups. Nor does a backup cost more than a
+  neighbor whose best path avoids both the relay and its preferred neighbor. With `--strict`, only nearer
+  neighbors count for either rule.
+- **A relay's settings** have a row for the internet and for each other site. Each names its table's hop
+  and backup, and says `NO SAFE BACKUP` exactly when there's none.
+- **A card's list of villages** has exactly those that have service with everything working, but not while
+  its site is dark. Service needs a chain of working links to a gateway, and with nothing down, any will do.
+- **No visit** breaks a working route, starts a loop or cuts off a village, under the assumptions given
+  above. For `At the same time:`, that holds once all of those relays are done. A relay gets one visit if its
+  table has changed and otherwise none, so in the end every relay holds its new table.
+- **The order** starts with the visit that `--first` asks for, if it's needed, and that's refused exactly
+  when it's unsafe. Every other single visit is the first safe one by name, and relays only go together if
+  none can safely go next.
+- **The visits' text** warns of a rename whenever a site is retired and another is new. It warns about
+  `--strict` whenever OLD was found to be strict and the new tables aren't.
+- **The folder** is written by one call, which is told to sync it and not to replace one that has files,
+  and only after a check has found it to be outside OLD. Its settings and cards come from the same tables,
+  and are given their edition. The tables are strict, and there's a strict.txt, exactly with `--strict`.
+
+## What's only tested
+
+- **Reading the input** is only tested. That covers the command line, the valley's file, OLD and whether it's
+  one whole edition or strict, and matching and sorting names. So it covers finding the new and retired
+  sites, and the one that `--first` names. It's proved only that the sites of a valley's links, gateways
+  and villages exist.
+- **Choosing among safe backups and breaking ties** are compared with plain models. That a backup gets
+  traffic through when the link is lost is only tested too.
+- **The rest of the wording and layout** is only tested. That covers the settings' columns, a card's page,
+  its other sections and the reason beside each village, the written steps and the three lists under them,
+  strict.txt's line, the summary and the messages. So is that the visits' warnings appear at no other time,
+  and that the same text is printed and saved.
+- **The folder is whole or absent** after simulated kills, power cuts and disk failures. Tests also show that
+  each site gets its own two files, that a refusal writes nothing, and that `--first` changes only the steps.
+- **Different tables get different editions** for every change to one hop or backup in a small valley, and
+  among 1,458 plans for valleys of four sites.
+
+Two scripts share no code with the program. test/follow_the_files.py forwards packets through the written
+settings of generated valleys, and checks the routes, the cards and the summary against what happens.
+test/follow_the_visits.py compares visits.txt with a slow model on 450 generated changes, with and without
+`--first`.
